@@ -1,0 +1,22 @@
+# Notes
+
+## Open questions
+- **Which days get a window?** The spec doesn't say. A window starts on every UTC date that the
+  validity touches, so a first or last day whose window misses the validity altogether is refused,
+  and not dropped. But then no overnight schedule could ever fit, so there is one exception: a
+  window that's wholly outside the validity is left out if another window already uses its date.
+  That's the case on the morning when the last night's window ends.
+- **Does `SR-0800` end tomorrow when the sun rises at 0805?** That would turn a few minutes into
+  nearly a day. So between a clock time and a sun term, an end that comes up to six hours before the
+  start is refused. `SR to next 0800` asks for the long window.
+- **Should the printed text keep SR and SS?** It has clock times, since the spec groups "days whose
+  times agree".
+
+## Rules that must always hold
+1. No part of any window is outside the notice's validity. A schedule that would put one there is
+   refused, with its date, and is never trimmed to fit.
+2. Every window ends after it starts, and one that crosses midnight UTC stays one window.
+3. A sunrise or a sunset that doesn't happen is never guessed. The day is refused.
+4. Sunrise is rounded up to the minute and sunset down, so SR to SS has no darkness in it.
+5. The printed text, read back, gives exactly the windows that were shown.
+6. Nothing is printed for the notice until the person has said yes to it.
