@@ -1,0 +1,130 @@
+// The daily schedule, as it's typed:
+//
+//     schedule = ["DLY" | "DAILY"] term ["-" | "TO"] ["NEXT"] term
+//     term     = clock | ("SR" | "SS") [("+" | "-" | "PLUS" | "MINUS") minutes]
+//
+// A clock time has four digits and an offset at most three, which tells SR-0800 from SR-30.
+import ./sun
+import ./utc { ClockTime }
+
+pub type Offset = Int where -999 <= it <= 999
+
+pub type Term = clock(ClockTime) | sun(sun.Event, Offset)
+
+// `says_next` is true if the end was written with NEXT.
+pub data Schedule { start: Term, end: Term, says_next: Bool = false }
+
+pub table Reason | message: Str {
+  no_start       | "Expected a start: SR, SS, or a UTC time such as 0800."
+  no_end         | "Expected an end: SR, SS, or a UTC time such as 1600."
+  bad_clock      | "A time is HHMM or HH:MM, from 0000 to 2359."
+  bad_offset     | "Expected an offset in minutes, of up to three digits, as in SR+30."
+  trailing       | "Expected nothing after the end. A schedule has one window a day."
+}
+
+// The bytes of the line that can't be read. If the line stops too soon, it's the empty end of it.
+pub data Unreadable { start: Size, end: Size, reason: Reason }
+
+pub fn parse(line: Str) -> Schedule {
+  var reader = Reader { line }
+  _ = reader.eat("DLY") or reader.eat("DAILY")
+  start = reader.term(:no_start)
+  _ = reader.eat("-") or reader.eat("TO")
+  says_next = reader.eat("NEXT")
+  end = reader.term(:no_end)
+
+  rest = reader.peek()
+  if not rest.text.is_empty() {
+    fail Unreadable { start: rest.start, end: line.size, reason: :trailing }
+  }
+
+  Schedule { start, end, says_next }
+}
+
+// Returns what to mark in a line that's still being typed: a mistake, but not a mere beginning.
+pub fn mistake_so_far(line: Str) -> Unreadable? {
+  for word in words {
+    for at in 0..=word.size {
+      if mistake(line + word[at..]) is none { return none }
+    }
+  }
+
+  mistake(line)
+}
+
+// The last part of one of these finishes any token that can be finished.
+const words: List<Text> = ["DLY", "DAILY", "SR", "SS", "PLUS", "MINUS", "TO", "NEXT", "000"]
+
+// Returns the part that can't be read, unless the line only stops too soon.
+fn mistake(line: Str) -> Unreadable? {
+  _ = parse(line) catch problem {
+    return if problem.start < line.size { problem } else { none }
+  }
+
+  none
+}
+
+// A run of letters, a run of digits and colons, or one other character. It's empty at the end.
+data Token { start: Size, text: Str }
+
+fn Token.end(self) -> Size { @start + @text.size }
+
+fn Token.is_offset(self) -> Bool { @text.size <= 3 and @text.parse_digits(10) is not none }
+
+fn Token.unreadable(self, reason: Reason) -> Unreadable {
+  Unreadable { start: @start, end: @end(), reason }
+}
+
+const blanks = ascii_set(" \t")
+const letters = ascii_set_where(byte => byte.is_letter())
+const numerals = ascii_set("0123456789:")
+
+fn token_at(line: Str, from: Size) -> Token {
+  start = line.bytes.skip(from, blanks)
+  (first, size) = line.bytes.decode_char(start) else return Token { start, text: "" }
+  end = match first {
+    'a'..='z' | 'A'..='Z' => line.bytes.skip(start, letters)
+    '0'..='9' => line.bytes.skip(start, numerals)
+    else => start + size
+  }
+
+  Token { start, text: line[start..end] }
+}
+
+type Reader { line: Str, at: Size = 0 }
+
+fn Reader.peek(self) -> Token { token_at(@line, @at) }
+
+fn Reader.eat(edit self, word: Str) -> Bool {
+  token = token_at(@line, @at)
+  if not token.text.equals_no_case_ascii(word) { return false }
+  @at = token.end()
+  true
+}
+
+fn Reader.term(edit self, if_absent: Reason) -> Term {
+  for event in sun.Event.all {
+    if @eat(event.term) { return :sun(event, @offset()) }
+  }
+
+  token = token_at(@line, @at)
+  if token.text.get(0) is not some('0'..='9') { fail token.unreadable(if_absent) }
+  clock = utc.parse_clock(token.text) else fail token.unreadable(:bad_clock)
+  @at = token.end()
+  :clock(clock)
+}
+
+fn Reader.offset(edit self) -> Offset {
+  if @eat("+") or @eat("PLUS") { return @minutes() }
+
+  // A dash with no minutes after it joins the start to the end.
+  has_minutes = token_at(@line, @peek().end()).is_offset()
+  if @eat("MINUS") or (has_minutes and @eat("-")) { -@minutes() } else { 0 }
+}
+
+fn Reader.minutes(edit self) -> Offset {
+  token = token_at(@line, @at)
+  if not token.is_offset() { fail token.unreadable(:bad_offset) }
+  @at = token.end()
+  token.text.parse_digits(10) else panic("an offset is digits")
+}

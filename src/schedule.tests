@@ -1,0 +1,63 @@
+test "the spec's terms can be joined in several ways" {
+  line = each("SR+30-SS-15", "sr+30 to ss-15", " SR + 30  SS - 15 ", "DLY SR PLUS30-SS MINUS15")
+  expect parse(line) == Schedule { start: :sun(:sunrise, 30), end: :sun(:sunset, -15) }
+}
+
+test "four digits are a clock time, and fewer are an offset" {
+  expect parse("SR-1200") == Schedule { start: :sun(:sunrise, 0), end: :clock(720) }
+  expect parse("SR-120-12:00") == Schedule { start: :sun(:sunrise, -120), end: :clock(720) }
+  expect parse("2200-0600") == Schedule { start: :clock(1320), end: :clock(360) }
+}
+
+fn typed(term: Term) -> Text {
+  match term {
+    :clock(clock) => utc.format_clock(clock)
+    :sun(event, 0) => event.term
+    :sun(event, offset) => "{event.term}{if offset > 0 { "+" } else { "" }}{offset}"
+  }
+}
+
+test "any schedule can be typed, and is never marked on the way" (
+  schedule: Schedule,
+  has_to: Bool,
+) {
+  joint = (if has_to { " to " } else { "-" }) + (if schedule.says_next { "next " } else { "" })
+  line = typed(schedule.start) + joint + typed(schedule.end)
+  expect parse(line) == schedule
+  for size in 0..=line.size { expect mistake_so_far(line[..size]) is none }
+}
+
+// Returns the line with brackets around the part that can't be read, and the reason.
+fn marked(line: Str) -> Text {
+  _ = parse(line) catch e {
+    return "{line[..e.start]}[{line[e.start..e.end]}]{line[e.end..]} {e.reason.name}"
+  }
+
+  line
+}
+
+expect marked("") == "[] no_start"
+expect marked("SX+30-SS") == "[SX]+30-SS no_start"
+expect marked("SR+30") == "SR+30[] no_end"
+expect marked("SR–SS") == "SR[–]SS no_end"
+expect marked("SR+-SS") == "SR+[-]SS bad_offset"
+expect marked("SR+1000-SS") == "SR+[1000]-SS bad_offset"
+expect marked("SR-2400") == "SR-[2400] bad_clock"
+expect marked("800-1600") == "[800]-1600 bad_clock"
+expect marked("0800+30-SS") == "0800[+]30-SS no_end"
+expect marked("SR-SS, 2200-2300") == "SR-SS[, 2200-2300] trailing"
+expect marked("SR-SS\n") == "SR-SS[\n] trailing"
+
+test "a mistake is marked as soon as it's typed" {
+  expect mistake_so_far(each("SX", "25", "SR+x", "SR-SS x", "0800-166", "08:7")) is not none
+}
+
+test "the marked part is always in the line" (pieces: List<u8>, noise: Text) {
+  parts: List<Text> = words + ["+", "-", " ", "30", "0800", ":", "é", "\n", noise]
+  line = pieces.map(piece => parts[Int(piece) % parts.size]).join("")
+  _ = mistake_so_far(line)
+  _ = parse(line) catch e {
+    expect e.start <= e.end and line.slice(e.start, e.end) is not none
+    return
+  }
+}
