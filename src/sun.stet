@@ -28,14 +28,17 @@ const horizon_degrees = -50.0 / 60.0
 
 const half_day = 720
 
+// Sunrise is the first whole minute of daylight and sunset is the last, so both round toward noon.
+pub spec fn happens_at(position: Position, event: Event, minute: Int) -> Bool {
+  dark = if event is :sunrise { minute - 1 } else { minute + 1 }
+  Int.min_value() < minute < Int.max_value()
+    and is_up(position, minute)
+    and not is_up(position, dark)
+}
+
 // Returns the event of the local solar day `day`, which can be on the UTC date before or after.
 pub fn occurrence(position: Position, event: Event, day: Day) -> Occurrence {
-  // Sunrise is the first whole minute of daylight and sunset is the last, so both round toward
-  // noon.
-  claim if result.missing is none {
-    is_up(position, result.minute)
-      and not is_up(position, if event is :sunrise { result.minute - 1 } else { result.minute + 1 })
-  }
+  claim if result.missing is none { happens_at(position, event, result.minute) }
 
   noon = solar_noon(position, day)
   midnight = match event {

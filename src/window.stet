@@ -1,5 +1,5 @@
 // One day's window: the schedule's two terms, turned into minutes at the aerodrome.
-import ./schedule { Offset, Schedule }
+import ./schedule { Offset, Schedule, Term }
 import ./sun { Occurrence, Position }
 import ./utc { Day, Minute }
 
@@ -24,13 +24,29 @@ pub fn Window.new(start: Minute, end: Minute) -> Window {
 // A window's date is the UTC date on which it starts.
 pub fn Window.day(self) -> Day { utc.day_of(@start) }
 
+pub fn Window.clock_range(self) -> Text { "{utc.format_clock(@start)}-{utc.format_clock(@end)}" }
+
 // Between a clock time and a sun term, an end that's less than this long before the start is a
 // window that has closed up, and not one of nearly a day.
 const leeway_minutes = 6 * 60
 
+// A sun term only ever stands for a sunrise or a sunset that really happens.
+pub spec fn is_time_of(term: Term, position: Position, minute: Int) -> Bool {
+  match term {
+    :clock(clock) => minute.floor_mod(1440) == clock
+    :sun(event, offset) => sun.happens_at(position, event, minute - offset)
+  }
+}
+
+pub spec fn Window.follows(self, schedule: Schedule, position: Position) -> Bool {
+  is_time_of(schedule.start, position, @start) and is_time_of(schedule.end, position, @end)
+}
+
 // Returns the window of `day`, which is a UTC date if the schedule starts at a clock time, and
 // otherwise a local solar day.
 pub fn on_day(position: Position, schedule: Schedule, day: Day) -> Window {
+  claim if succeeds { result.follows(schedule, position) }
+
   start = match schedule.start {
     :clock(clock) => utc.midnight(day) + clock
     :sun(event, offset) => time_of(position, event, day) + offset
