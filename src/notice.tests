@@ -1,0 +1,76 @@
+import ./samples { NoticeDay, between, dhaka, london }
+import ./schedule { Schedule }
+import ./sun { Position }
+
+fn drafted(position: Position, from: Str, until: Str, line: Str) -> Draft {
+  draft.plan(position, between(from, until), schedule.parse(line))
+}
+
+test "days whose times agree share a line" {
+  expect text(drafted(london, "2701100000", "2701232359", "0800-1600")) == "JAN 10-23 0800-1600\n"
+  expect text(drafted(london, "2701100000", "2701112359", "SR+30-SS"))
+    == "JAN 10 0835-1614\nJAN 11 0834-1615\n"
+}
+
+test "they needn't be next to each other" {
+  expect text(drafted(london, "2712050000", "2712202359", "1200-SS"))
+    == "DEC 05-06 20 1200-1554\nDEC 07-10 16-19 1200-1553\nDEC 11-15 1200-1552\n"
+}
+
+test "dates run over the ends of months and years" {
+  expect text(drafted(london, "2712302200", "2803020600", "2200-0600"))
+    == "DEC 30-31 JAN 01-31 FEB 01-29 MAR 01 2200-0600\n"
+}
+
+test "years are written once a date comes twice" {
+  expect text(drafted(london, "2701100000", "2801092359", "0800-1600"))
+    .ends_with("DEC 01-31 JAN 01-09 0800-1600\n")
+
+  longer = text(drafted(london, "2701100000", "2801102359", "0800-1600"))
+  expect longer.starts_with("2027 JAN 10-31 FEB") and longer.ends_with("2028 JAN 01-10 0800-1600\n")
+}
+
+test "one date can have two windows" {
+  expect text(drafted(dhaka, "2703240000", "2703251300", "SR-SS"))
+    == "MAR 24 0000-1210\nMAR 24 2359-1211\n"
+}
+
+test "the check rejects any other text" {
+  nights = drafted(london, "2701102200", "2701130600", "2200-0600")
+  expect reads_back("JAN 10-12 2200-0600\n", nights)
+  wrong = each(
+    "",
+    "JAN 10-11 2200-0600\n",
+    "JAN 10-13 2200-0600\n",
+    "JAN 10-12 12 2200-0600\n",
+    "JAN 10-12 2200-0601\n",
+    "JAN 10-12 2200-2359\nJAN 11-13 0000-0600\n",
+    "FEB 10-12 2200-0600\n",
+    "2028 JAN 10-12 2200-0600\n",
+    "10-12 2200-0600\n",
+  )
+  expect not reads_back(wrong, nights)
+}
+
+type Days = Int where 1 <= it <= 800
+
+test "any draft reads back, with each pair of times on one line" (
+  place: samples.Place,
+  first: NoticeDay,
+  days: Days,
+  daily: Schedule,
+) {
+  var end = validity.NoticeTime.of((first + days) * 1440) else return
+
+  // An overnight schedule only fits if the validity ends with one of its windows.
+  _ = draft.plan(place.position(), Validity { start: first * 1440, end }, daily) catch refusal {
+    :outside(last) = refusal else return
+    end = validity.NoticeTime.of(last.end) else return
+  }
+
+  period = Validity { start: first * 1440, end }
+  accepted = draft.plan(place.position(), period, daily) catch _ { return }
+  written = write(accepted)
+  expect read(written, period) == accepted.windows
+  expect written.lines().size == Set.of(accepted.windows.map(each => each.clock_range())).size
+}
