@@ -87,24 +87,30 @@ fn ask_end(edit asker: Asker, start: NoticeTime) -> Validity? {
 }
 
 fn ask_schedule(edit asker: Asker) -> Schedule? {
-  ask_or_back(edit asker, "Daily schedule", line => schedule.parse(line) catch part {
-    fail complaint_about(part)
-  })
+  ask_or_back(
+    edit asker,
+    "Daily schedule",
+    line => schedule.parse(line) catch part {
+      fail Complaint { message: part.reason.message, span: span_of(part) }
+    },
+    line => schedule.mistake_so_far(line).map(part => span_of(part)),
+  )
 }
 
-fn complaint_about(part: schedule.Unreadable) -> Complaint {
-  Complaint { message: part.reason.message, span: Span { start: part.start, end: part.end } }
-}
+fn span_of(part: schedule.Unreadable) -> Span { Span { start: part.start, end: part.end } }
 
 fn ask_or_back<T: Owned>(
   edit asker: Asker,
   question: Str,
-  parse: fn(Str) -> T fails Complaint,
+  parse: readonly fn(Str) -> T fails Complaint,
+  mistake: readonly fn(Str) -> Span? = ask.no_mistake,
 ) -> T? {
-  asker.ask<T?>(question, line => if is_back(line) { none } else { some(parse(line)) })
+  asker.ask<T?>(
+    question,
+    line => if line.trim().equals_no_case_ascii("back") { none } else { some(parse(line)) },
+    line => if "back".starts_with(line.trim().lower_ascii()) { none } else { mistake(line) },
+  )
 }
-
-fn is_back(line: Str) -> Bool { line.trim().equals_no_case_ascii("back") }
 
 fn ask_until_approved(edit asker: Asker, place: Aerodrome, period: Validity) -> Draft? {
   say("A schedule is a start and an end, as in SR+30-SS, SS-15 to 0600 or 0800-1600 (UTC).")

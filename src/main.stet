@@ -41,6 +41,7 @@ fn main() -> u8 {
     return match e {
       ask.Abandoned(_) => stop(1, "stopped with no schedule printed")
       io.Error(error) => stop(2, "can't read the answer: {error}")
+      system.FsError(error) => stop(2, "can't use the terminal: {error}")
     }
   }
 

@@ -1,5 +1,6 @@
 // These tests run the real main on a simulated machine.
-import server/scenarios { CommandResult, run_command, start_command }
+import extra/tui
+import server/scenarios { CommandResult, HostProcess, becomes_true, run_command, start_command }
 
 fn with_tool(scene: fn()) {
   scenarios.run(
@@ -115,5 +116,57 @@ test "text that can't be delivered isn't a success" with scenarios {
     process.close_output()
     process.type_text("EGLL\n2701100000\n2701102359\n0800-0900\nyes\n")
     expect process.wait_for_exit(1m) == 3
+  })
+}
+
+fn screen(app: HostProcess) -> tui.Frame {
+  var pane = tui.Pane.new(100, 40, 0)
+  _ = pane.push(app.terminal_output().bytes)
+  pane.frame(0)
+}
+
+// Types the keys, and waits for the screen to show the text.
+fn press(app: HostProcess, keys: Str, expected: Str) {
+  app.type_text(keys)
+  expect becomes_true(1s, () => screen(app).text().contains(expected))
+}
+
+fn at_schedule_prompt() -> HostProcess {
+  app = start_command("", has_terminal: true)
+  press(app, "", "Aerodrome:")
+  press(app, "heathrow\r", "Valid from:")
+  press(app, "2701100000\r", "Valid until:")
+  press(app, "2701102359\r", "Daily schedule:")
+  app
+}
+
+fn underlined(app: HostProcess) -> Text {
+  screen(app)
+    .runs()
+    .flat_map(row => row.filter(run => run.style.underline))
+    .map(run => run.text)
+    .join("")
+}
+
+test "on a terminal, a mistake is marked before Enter and can be mended in place" with scenarios {
+  with_tool(() => {
+    app = at_schedule_prompt()
+    press(app, "SR+30-S", "Daily schedule: SR+30-S")
+    expect underlined(app) == ""
+    press(app, "X", "Daily schedule: SR+30-SX")
+    expect underlined(app) == "SX"
+    press(app, "\r", "Can't read \"SX\". Expected an end")
+    press(app, "\u{7f}S\r", "Print this schedule?")
+    press(app, "y\r", "JAN 10 0835-1614")
+    expect app.wait_for_exit(1s) == 0
+  })
+}
+
+test "Ctrl-C and Ctrl-D leave with nothing printed" with scenarios {
+  with_tool(() => {
+    app = at_schedule_prompt()
+    press(app, "SR-SS\r", "Print this schedule?")
+    press(app, each("\u{3}", "\u{4}"), "stopped with no schedule printed")
+    expect app.wait_for_exit(1s) == 1 and not screen(app).text().contains("JAN")
   })
 }
