@@ -13,7 +13,10 @@ fn is_code(text: Str) -> Bool {
   not text.is_empty() and text.bytes.all(byte => byte.is_letter() or byte.is_digit() or byte == '-')
 }
 
-pub data Aerodrome { code: Code, name: Text, latitude: Latitude, longitude: Longitude }
+// Names are printed among the questions, so one mustn't be able to add a line or change colors.
+type Name = Text where it.bytes.all(byte => byte >= ' '), "a name can't have control characters"
+
+pub data Aerodrome { code: Code, name: Name, latitude: Latitude, longitude: Longitude }
 
 Aerodrome is csv.Csv
 

@@ -32,5 +32,6 @@ test "a bad catalog is refused" {
   expect complaint("AAAA,One,1,1\naaaa,Two,2,2\n") == "the code AAAA is in it twice"
   expect complaint(each("A,a,90.1,0", "A,a,NaN,0")).contains("latitude")
   expect complaint(each("A,a,0,-181", "A,a,0,")).contains("longitude")
+  expect complaint(each("A,\"a\nb\",0,0", "A,\u{1b}[8m,0,0")).contains("control characters")
   expect complaint(",a,0,0").contains("a code is letters, digits and dashes")
 }
