@@ -50,3 +50,40 @@ test "a missing sunrise or sunset is refused, but only if the schedule needs it"
   expect shown(tromso, "SS-SR", "2027-06-21") fails :no_event(_, :sunset, :day)
   expect shown(tromso, "0800-1600") == "2027-01-10 0800 to 2027-01-10 1600"
 }
+
+fn is_at(term: Term, position: Position, minute: Minute) -> Bool {
+  match term {
+    :clock(clock) => minute % 1440 == clock
+    :sun(event, offset) => {
+      dark = minute - offset + if event is :sunrise { -1 } else { 1 }
+      sun.is_up(position, minute - offset) and not sun.is_up(position, dark)
+    }
+  }
+}
+
+// Looks at every minute after the start, so it shares none of the search for the end's day.
+test "between a clock time and the sun, a window ends at the first chance" (
+  place: samples.Place,
+  on: samples.NoticeDay,
+  clock: utc.ClockTime,
+  event: sun.Event,
+  offset: Offset,
+  starts_at_clock: Bool,
+  says_next: Bool,
+) {
+  position = place.position()
+  terms: (Term, Term) = (:clock(clock), :sun(event, offset))
+  (start, end) = if starts_at_clock { terms } else { (terms.1, terms.0) }
+  window = on_day(position, Schedule { start, end, says_next }, on) catch problem {
+    match problem {
+      :no_event(_, _, _) => expect place.north.abs() >= 65
+      :not_after_start(from, to) => expect not says_next and from - 360 < to <= from
+      :too_long(_, _) => expect says_next
+    }
+
+    return
+  }
+
+  expect is_at(start, position, window.start) and is_at(end, position, window.end)
+  for minute in window.start + 1..window.end { expect not is_at(end, position, minute) }
+}

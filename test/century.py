@@ -1,0 +1,41 @@
+#!/usr/bin/env python3
+"""Drafts the longest validity, and reads the printed text back with a reader of its own."""
+import os
+import re
+import subprocess
+from datetime import datetime, timedelta
+
+MONTHS = "JAN FEB MAR APR MAY JUN JUL AUG SEP OCT NOV DEC".split()
+
+
+def read_back(text):
+    for line in text.splitlines():
+        *dates, times = line.split()
+        opens, closes = (timedelta(hours=int(t[:2]), minutes=int(t[2:])) for t in times.split("-"))
+        if closes < opens:
+            closes += timedelta(days=1)
+        for word in dates:
+            if word in MONTHS:
+                month = MONTHS.index(word) + 1
+            elif len(word) == 4:
+                year = int(word)
+            else:
+                for day in range(int(word[:2]), int(word[-2:]) + 1):
+                    midnight = datetime(year, month, day)
+                    yield midnight + opens, midnight + closes
+
+
+def check(code, until, schedule, count):
+    answers = f"{code}\n2000-01-01 0000\n{until}\n{schedule}\nyes\n"
+    run = subprocess.run(
+        [os.environ["PROGRAM"]], input=answers, capture_output=True, text=True, check=True, timeout=50
+    )
+    rows = re.findall(r"^(\S+ \d{4})  (\S+ \d{4})  ", run.stderr, re.MULTILINE)
+    shown = [tuple(datetime.strptime(cell, "%Y-%m-%d %H%M") for cell in row) for row in rows]
+    assert len(shown) == count, (code, len(shown))
+    assert sorted(read_back(run.stdout)) == shown, code
+
+
+check("EGLL", "2099-12-31 2359", "SR+30-SS", 36525)
+check("EGLL", "2099-12-31 1200", "SS-SR", 36524)
+check("VGHS", "2099-12-31 2359", "SR-SS", 36525)  # Its sunrise crosses midnight UTC twice a year.
