@@ -16,6 +16,10 @@ type Step =
 
 // Returns the draft that the person approved.
 pub fn run(edit asker: Asker, aerodromes: Catalog) -> Draft {
+  claim if succeeds {
+    report.windows_table(result) called and last is_approved returned true
+  }
+
   say("Type part of an aerodrome's code or name. Later, \"back\" returns to the question before.")
   var step = Step.aerodrome
   loop {
@@ -113,6 +117,10 @@ fn ask_or_back<T: Owned>(
 }
 
 fn ask_until_approved(edit asker: Asker, place: Aerodrome, period: Validity) -> Draft? {
+  claim if succeeds and result is some(approved) {
+    report.windows_table(approved) called and last is_approved returned true
+  }
+
   say("A schedule is a start and an end, as in SR+30-SS, SS-15 to 0600 or 0800-1600 (UTC).")
   loop {
     daily = try ask_schedule(edit asker)

@@ -28,6 +28,13 @@ fn stop(exit_code: u8, message: Str) -> u8 {
 }
 
 fn main() -> u8 {
+  // What's printed is the text of the draft that was approved.
+  claim before io.write_stdout(printed) {
+    any interview.run(_, _) returned draft {
+      any notice.text(given) returned text { given == draft and printed == text.bytes }
+    }
+  }
+
   options = cli.read<Options>(program) catch e { return cli.report(e) }
   aerodromes = load_catalog(options.catalog) catch e {
     return match e {
