@@ -41,7 +41,7 @@ test "an end six hours before the start is the next day's" {
 
 test "a window is shorter than a day" {
   expect shown(london, "0000-2359") == "2027-01-10 0000 to 2027-01-10 2359"
-  expect shown(london, "SR-500-SS+500") fails :too_long(_, _)
+  expect shown(london, each("SR-500-SS+500", "SR to next 0805")) fails :too_long(_, _)
 }
 
 test "a missing sunrise or sunset is refused, but only if the schedule needs it" {
@@ -75,12 +75,13 @@ test "between a clock time and the sun, a window ends at the first chance" (
   terms: (Term, Term) = (:clock(clock), :sun(event, offset))
   (start, end) = if starts_at_clock { terms } else { (terms.1, terms.0) }
   window = on_day(position, Schedule { start, end, says_next }, on) catch problem {
-    match problem {
-      :no_event(_, _, _) => expect place.north.abs() >= 65
-      :not_after_start(from, to) => expect not says_next and from - 360 < to <= from
-      :too_long(_, _) => expect says_next
+    is_justified = match problem {
+      :no_event(_, _, _) => place.north.abs() >= 65
+      :not_after_start(from, to) => not says_next and from - 360 < to <= from
+      :too_long(from, to) => says_next and to - from >= 1440
     }
 
+    expect is_justified
     return
   }
 
