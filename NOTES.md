@@ -5,10 +5,13 @@
   validity touches, so a first or last day whose window misses the validity altogether is refused,
   and not dropped. But then no overnight schedule could ever fit, so there is one exception: a
   window that's wholly outside the validity is left out if another window already uses its date.
-  That's the case on the morning when the last night's window ends.
+  That's the case on the morning when the last night's window ends. A window that would start on
+  the date before the validity isn't part of the schedule, even if it would run on into it.
 - **Does `SR-0800` end tomorrow when the sun rises at 0805?** That would turn a few minutes into
   nearly a day. So between a clock time and a sun term, an end that comes up to six hours before the
   start is refused. `SR to next 0800` asks for the long window.
+- **Is a polar day refused even for `0800-1600`?** No. A day is refused only if it lacks an event
+  that the schedule uses, since nothing else would be a guess.
 - **Should the printed text keep SR and SS?** It has clock times, since the spec groups "days whose
   times agree".
 
@@ -20,3 +23,18 @@
 4. Sunrise is rounded up to the minute and sunset down, so SR to SS has no darkness in it.
 5. The printed text, read back, gives exactly the windows that were shown.
 6. Nothing is printed for the notice until the person has said yes to it.
+
+## Other rules
+- A window may start at the validity's first minute, and end at its last.
+- A validity that ends at 0000 doesn't touch the date that begins then.
+- A window is shorter than 24 hours, since two clock times can't say more. A whole day is
+  `0000-2359`, and 2400 isn't a time.
+- `SR-SS` is one local day's, and `SS-SR` ends the next morning. From SR to SR, or SS to SS, both are
+  the same day's unless the end has `next`.
+- Offsets are added after the rounding.
+- Where sunrise or sunset drifts across midnight UTC, a date can have two windows or none. A
+  validity in which no window starts is refused.
+- A refusal names the earliest date at fault. All dates are UTC.
+- An aerodrome is picked at once by its whole code, or if it's the only match and has the typed text
+  unbroken. Otherwise up to nine matches are listed, to be picked by number.
+- A catalog is refused whole if it's empty, repeats a code, or has a bad position, code or name.
