@@ -36,9 +36,50 @@ pub spec fn happens_at(position: Position, event: Event, minute: Int) -> Bool {
     and not is_up(position, dark)
 }
 
+// A sundial is never more minutes than this from mean time. That's checked at run time, and it's
+// what keeps one day's events apart from the next day's.
+const max_sundial_error = 17
+
+// How many minutes local mean time is ahead of UTC, to the nearest.
+pub fn Position.minutes_ahead(self) -> Int {
+  claim never panics
+  claim -720 <= result <= 720 and (F64(result) - 4.0 * @longitude).abs() <= 0.501
+
+  whole_minutes(4.0 * @longitude, half_day)
+}
+
+// Counts from the local day's noon by mean time, toward its beginning or its end.
+spec fn minutes_from_noon(position: Position, event: Event, day: Int, minute: Int) -> Int {
+  noon = day * 1440 + 720 - position.minutes_ahead()
+  if event is :sunrise { noon - minute } else { minute - noon }
+}
+
+// A local day's sunrise belongs between its midnight and its noon, and its sunset in the other
+// half.
+pub spec fn belongs_to(position: Position, event: Event, day: Int, minute: Int) -> Bool {
+  -17 <= minutes_from_noon(position, event, day, minute) <= 720 + 17
+}
+
+// A day only lacks its event if the sun is down at noon, or up at midnight.
+pub spec fn is_polar(
+  position: Position,
+  event: Event,
+  day: Int,
+  minute: Minute,
+  why: Polar,
+) -> Bool {
+  from_noon = minutes_from_noon(position, event, day, minute)
+  match why {
+    :night => -17 <= from_noon <= 17 and not is_up(position, minute)
+    :day => -17 <= from_noon - 720 <= 17 and is_up(position, minute)
+  }
+}
+
 // Returns the event of the local solar day `day`, which can be on the UTC date before or after.
 pub fn occurrence(position: Position, event: Event, day: Day) -> Occurrence {
+  claim belongs_to(position, event, day, result.minute)
   claim if result.missing is none { happens_at(position, event, result.minute) }
+  claim if result.missing is some(why) { is_polar(position, event, day, result.minute, why) }
 
   noon = solar_noon(position, day)
   midnight = match event {
@@ -52,7 +93,11 @@ pub fn occurrence(position: Position, event: Event, day: Day) -> Occurrence {
   var light = noon, dark = midnight
   while (light - dark).abs() > 1 {
     invariant is_up(position, light) and not is_up(position, dark)
-    invariant if event is :sunrise { dark < light } else { light < dark }
+    invariant if event is :sunrise {
+      midnight <= dark < light <= noon
+    } else {
+      noon <= light < dark <= midnight
+    }
 
     middle = (light + dark).floor_div(2)
     if is_up(position, middle) { light = middle } else { dark = middle }
@@ -72,12 +117,12 @@ pub fn is_up(position: Position, minute: Minute) -> Bool {
 }
 
 fn solar_noon(position: Position, day: Day) -> Minute {
-  mean_noon = utc.midnight(day) + half_day - whole_minutes(4.0 * position.longitude)
-  mean_noon - whole_minutes(place_at(mean_noon).minutes_fast)
+  mean_noon = utc.midnight(day) + half_day - position.minutes_ahead()
+  mean_noon - whole_minutes(place_at(mean_noon).minutes_fast, max_sundial_error)
 }
 
-fn whole_minutes(minutes: F64) -> Int {
-  minutes.round().to_int(-half_day, half_day) else panic("noon moves by half a day at most")
+fn whole_minutes(minutes: F64, limit: Size) -> Int {
+  minutes.round().to_int(-limit, limit) else panic("noon has moved further than it can")
 }
 
 // The sun's declination in radians, and how far a sundial is ahead of mean time.

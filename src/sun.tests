@@ -74,3 +74,19 @@ test "agrees with another formula, anywhere and on any day" (
       expect (found.minute - mean_noon).abs() >= 703 and may_be_up(position, found.minute)
   }
 }
+
+// The days reach past both ends of the century, as the search for a validity's days does.
+test "the sundial is within its limit on every day that a notice can name" {
+  for local_day in day("2000-01-01") - 10..=day("2099-12-31") + 10 {
+    expect place_at(local_day * 1440).minutes_fast.abs() < F64(max_sundial_error) - 0.25
+  }
+}
+
+test "there's no darkness from sunrise to sunset" (place: samples.Place, local_day: NoticeDay) {
+  position = place.position()
+  sunrise = occurrence(position, :sunrise, local_day)
+  sunset = occurrence(position, :sunset, local_day)
+  if sunrise.missing is none and sunset.missing is none {
+    for minute in sunrise.minute..=sunset.minute { expect is_up(position, minute) }
+  }
+}
