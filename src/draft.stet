@@ -21,12 +21,15 @@ pub fn plan(position: Position, validity: Validity, schedule: Schedule) -> Draft
   }
 
   claim if succeeds {
-    every each in result.windows { each.follows(schedule, position) }
+    every each in result.windows {
+      (any day: Day { each.is_for(schedule, position, day) })
+    }
   }
 
   // A window that's called outside really is one of the schedule's, and really is outside.
   claim if fails Refusal.outside(each) {
-    each.follows(schedule, position) and (each.start < validity.start or each.end > validity.end)
+    (any day: Day { each.is_for(schedule, position, day) })
+      and (each.start < validity.start or each.end > validity.end)
   }
 
   var windows = List<Window>()

@@ -61,17 +61,20 @@ pub spec fn belongs_to(position: Position, event: Event, day: Int, minute: Int) 
 }
 
 // A day only lacks its event if the sun is down at noon, or up at midnight.
-pub spec fn is_polar(
-  position: Position,
-  event: Event,
-  day: Int,
-  minute: Minute,
-  why: Polar,
-) -> Bool {
+spec fn is_polar(position: Position, event: Event, day: Int, minute: Minute, why: Polar) -> Bool {
   from_noon = minutes_from_noon(position, event, day, minute)
   match why {
     :night => -17 <= from_noon <= 17 and not is_up(position, minute)
     :day => -17 <= from_noon - 720 <= 17 and is_up(position, minute)
+  }
+}
+
+// The noon or the midnight that shows the event to be missing is on this UTC date.
+pub spec fn is_lacking(position: Position, event: Event, date: Int, why: Polar) -> Bool {
+  any day: Day {
+    any minute: Minute {
+      minute.floor_div(1440) == date and is_polar(position, event, day, minute, why)
+    }
   }
 }
 

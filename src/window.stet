@@ -38,14 +38,73 @@ pub spec fn is_time_of(term: Term, position: Position, minute: Int) -> Bool {
   }
 }
 
-pub spec fn Window.follows(self, schedule: Schedule, position: Position) -> Bool {
-  is_time_of(schedule.start, position, @start) and is_time_of(schedule.end, position, @end)
+// The minute is one that the term could stand for on `day`, and on no other day. That's a UTC date
+// for a clock time, and a local solar day for a sun term.
+pub spec fn is_on_day(term: Term, position: Position, day: Int, minute: Int) -> Bool {
+  match term {
+    :clock(clock) => minute == day * 1440 + clock
+    :sun(event, offset) => sun.belongs_to(position, event, day, minute - offset)
+  }
+}
+
+// Between a clock time and a sun term, the end is the first one after this.
+spec fn end_comes_after(schedule: Schedule, start: Int) -> Int {
+  if schedule.says_next { start } else { start - 360 }
+}
+
+// The end is the one that goes with `start`, and not another day's. From a clock time to the sun,
+// `on_day` has a further claim that no earlier one is passed over.
+spec fn is_paired(schedule: Schedule, position: Position, day: Int, start: Int, end: Int) -> Bool {
+  after = end_comes_after(schedule, start)
+  match (schedule.start, schedule.end) {
+    (:clock(_), :clock(_)) => start <= end < start + 1440
+    (:sun(_, _), :clock(_)) => after < end <= after + 1440
+    (:clock(_), :sun(_, _)) => after < end
+    (:sun(:sunrise, _), :sun(:sunset, _)) => is_on_day(schedule.end, position, day, end)
+    (:sun(:sunset, _), :sun(:sunrise, _)) => is_on_day(schedule.end, position, day + 1, end)
+    else => is_on_day(schedule.end, position, if schedule.says_next { day + 1 } else { day }, end)
+  }
+}
+
+// These are the two times that the schedule asks for on `day`.
+spec fn asks_for(schedule: Schedule, position: Position, day: Int, start: Int, end: Int) -> Bool {
+  is_time_of(schedule.start, position, start)
+    and is_time_of(schedule.end, position, end)
+    and is_on_day(schedule.start, position, day, start)
+    and is_paired(schedule, position, day, start, end)
+}
+
+pub spec fn Window.is_for(self, schedule: Schedule, position: Position, day: Int) -> Bool {
+  asks_for(schedule, position, day, @start, @end)
+}
+
+spec fn needs(term: Term, event: sun.Event) -> Bool { term is :sun(used, _) and used == event }
+
+// What the problem says of the schedule on `day` is true.
+pub spec fn Problem.is_real(self, schedule: Schedule, position: Position, day: Int) -> Bool {
+  match self {
+    :no_event(date, event, why) => (needs(schedule.start, event) or needs(schedule.end, event))
+      and sun.is_lacking(position, event, date, why)
+    :not_after_start(start, end) => asks_for(schedule, position, day, start, end) and end <= start
+    :too_long(start, end) => asks_for(schedule, position, day, start, end) and end >= start + 1440
+  }
 }
 
 // Returns the window of `day`, which is a UTC date if the schedule starts at a clock time, and
 // otherwise a local solar day.
 pub fn on_day(position: Position, schedule: Schedule, day: Day) -> Window {
-  claim if succeeds { result.follows(schedule, position) }
+  claim if succeeds { result.is_for(schedule, position, day) }
+  claim if succeeds { result.start == nominal_start(position, schedule, day) }
+  claim if fails problem { problem.is_real(schedule, position, day) }
+
+  // From a clock time, it doesn't run past another day's event, or stretch one that has closed up.
+  claim if succeeds and schedule.start is :clock(_) and schedule.end is :sun(event, offset) {
+    every other: Day {
+      if sun.occurrence(position, event, other) returns found {
+        not (end_comes_after(schedule, result.start) < found.minute + offset < result.end)
+      }
+    }
+  }
 
   start = match schedule.start {
     :clock(clock) => utc.midnight(day) + clock
@@ -64,11 +123,14 @@ pub fn on_day(position: Position, schedule: Schedule, day: Day) -> Window {
     }
   }
 
+  prove asks_for(schedule, position, day, start, end)
   Window(start, end)
 }
 
 // Returns where `on_day` starts its window, or about where it would if the sun's event is missing.
 pub fn nominal_start(position: Position, schedule: Schedule, day: Day) -> Minute {
+  claim is_on_day(schedule.start, position, day, result)
+
   match schedule.start {
     :clock(clock) => utc.midnight(day) + clock
     :sun(event, offset) => sun.occurrence(position, event, day).minute + offset
@@ -76,6 +138,10 @@ pub fn nominal_start(position: Position, schedule: Schedule, day: Day) -> Minute
 }
 
 fn time_of(position: Position, event: sun.Event, day: Day) -> Minute {
+  claim if fails Problem.no_event(date, lacking, why) {
+    lacking == event and sun.is_lacking(position, event, date, why)
+  }
+
   Occurrence { minute, missing } = sun.occurrence(position, event, day)
   if missing is some(why) { fail Problem.no_event(utc.day_of(minute), event, why) }
   minute
@@ -83,7 +149,22 @@ fn time_of(position: Position, event: sun.Event, day: Day) -> Minute {
 
 // Returns the first solar day whose event, with its offset, comes after `after`.
 fn first_day_after(position: Position, event: sun.Event, offset: Offset, after: Minute) -> Day {
+  claim every earlier: Day {
+    if earlier < result and sun.occurrence(position, event, earlier) returns found {
+      found.minute + offset <= after
+    }
+  }
+
   var day = utc.day_of(after - offset) - 2  // An event can be two UTC dates after its solar day.
-  while sun.occurrence(position, event, day).minute + offset <= after { day += 1 }
+  while sun.occurrence(position, event, day).minute + offset <= after {
+    invariant every earlier: Day {
+      if earlier < day and sun.occurrence(position, event, earlier) returns found {
+        found.minute + offset <= after
+      }
+    }
+
+    day += 1
+  }
+
   day
 }
