@@ -60,8 +60,9 @@ fn scheduled_days(position: Position, validity: Validity, schedule: Schedule) ->
     if first_date <= date <= last_date { days.push(day) }
   }
 
-  // A window that's wholly outside is left out if its neighbor already uses that date.
-  if days is [.., previous, last]
+  // A window that's wholly outside is left out if its neighbor already uses that date. The last
+  // date can have two of them.
+  while days is [.., previous, last]
       and window.nominal_start(position, schedule, last) >= validity.end
       and end_of(position, schedule, previous) is some(end)
       and utc.day_of(end) >= last_date {

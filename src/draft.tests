@@ -70,6 +70,11 @@ test "a validity can start or end between two sunrises of one date" {
   expect outcome(dhaka, "2703241300", "2703251300", "SR-SS") == "24 2359-1211"
 }
 
+// Windows start at 0001 and 2359 on the 11th.
+test "both of the last date's windows may be left out" {
+  expect outcome(london, "2703100000", "2703110001", "SR-385 to next SR-386") == "10 0003-0000"
+}
+
 type Length = Int where 1 <= it <= 8 * 1440
 
 // Tries every minute of the validity's dates as a start, as NOTES.md words the rule.
@@ -129,4 +134,97 @@ test "each sunrise or sunset in the validity starts a window, anywhere" (
   }
 
   expect drafted.windows.map(each => each.start) == expected
+}
+
+// How a validity's schedule should turn out. A refusal has the date that it names.
+type Verdict = accepted(List<(Int, Int)>) | outside(Int) | bad_window(Day) | no_windows
+
+fn verdict(position: Position, period: Validity, daily: Schedule) -> Verdict {
+  drafted = plan(position, period, daily) catch refusal {
+    return match refusal {
+      :outside(found) => :outside(found.start)
+      :bad_window(problem) => :bad_window(date_named(problem))
+      :no_windows => :no_windows
+    }
+  }
+
+  :accepted(drafted.windows.map(each => (each.start, each.end)))
+}
+
+fn date_named(problem: window.Problem) -> Day {
+  match problem {
+    :no_event(date, _, _) => date
+    :not_after_start(start, _) | :too_long(start, _) => start / 1440
+  }
+}
+
+// The rule in NOTES.md on which days get a window, with none of `scheduled_days`. It looks at a
+// week more on each side, and may leave out any window, and not just the first or the last.
+fn model(position: Position, period: Validity, daily: Schedule) -> Verdict {
+  dates = (period.start / 1440, (period.end - 1) / 1440)
+  var due = List<(Day, Int)>()
+  for day in dates.0 - 7..dates.1 + 7 {
+    start = window.nominal_start(position, daily, day)
+    if dates.0 <= start / 1440 <= dates.1 { due.push((day, start)) }
+  }
+
+  var kept = List<(Int, Int)>()
+  for (day, start) in due {
+    if start >= period.end and kept.any(((_, end)) => end / 1440 == start / 1440) { continue }
+    found = window.on_day(position, daily, day) catch problem {
+      return :bad_window(date_named(problem))
+    }
+
+    has_heir = due.any(((_, other)) => start < other < period.end and other / 1440 == start / 1440)
+    if found.end <= period.start and has_heir { continue }
+    if start < period.start or found.end > period.end { return :outside(start) }
+    kept.push((start, found.end))
+  }
+
+  if kept.is_empty() { :no_windows } else { :accepted(kept) }
+}
+
+// Tries every validity that begins and ends in these three dates at a midnight, a noon, or an end
+// of a window, or a minute from one.
+fn expect_edges_match_model(position: Position, first: Day, daily: Schedule) {
+  var edges = List.filled_by(7, half => first * 1440 + half * 720)
+  for day in first - 3..first + 6 {
+    edges.push(window.nominal_start(position, daily, day))
+    found = window.on_day(position, daily, day) catch _ { continue }
+    edges.push(found.end)
+  }
+
+  times = Set.of(edges.flat_map(edge => [edge - 1, edge, edge + 1]))
+    .filter(minute => first * 1440 <= minute <= (first + 3) * 1440)
+    .filter_map(minute => validity.NoticeTime.of(minute))
+  for start in times {
+    for end in times.filter(end => end > start) {
+      period = Validity { start, end }
+      expect (period, verdict(position, period, daily)) == (period, model(position, period, daily))
+    }
+  }
+}
+
+test "the first and last days match a model, anywhere" (
+  place: samples.Place,
+  first: NoticeDay,
+  daily: Schedule,
+) {
+  expect_edges_match_model(place.position(), first, daily)
+}
+
+test "they match it where a date has two starts or none, and where the sun stops rising or setting" {
+  (position, first, line) = each(
+    (dhaka, "2027-03-23", "SR-SS"),
+    (dhaka, "2027-03-23", "SR-1200"),
+    (dhaka, "2027-10-21", "SR-SS"),
+    (london, "2027-03-10", "SR-385 to next SR-386"),
+    (tromso, "2027-11-26", "SR-SS"),
+    (tromso, "2027-11-26", "SS-SR"),
+    (tromso, "2027-01-14", "SR-SS"),
+    (tromso, "2027-05-16", "SS-SR"),
+    (tromso, "2027-05-16", "SR-SS"),
+    (tromso, "2027-07-24", "1200-SS"),
+  )
+  expect_edges_match_model(position, samples.day(first), schedule.parse(line))
 }
