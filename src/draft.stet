@@ -8,38 +8,129 @@ import ./window { Window }
 pub type Draft { pub readonly validity: Validity, pub readonly windows: List<Window> }
   claim not @windows.is_empty()
   claim every each in @windows { @validity.start <= each.start and each.end <= @validity.end }
+  // The windows are in order, and none is there twice.
+  claim every j in 0..@windows.size {
+    every i in 0..j { @windows[i].start < @windows[j].start }
+  }
 
 pub type Refusal = outside(Window) | bad_window(window.Problem) | no_windows
+
+// A day is due a window if that would start on a UTC date that the validity touches.
+spec fn is_due(position: Position, validity: Validity, schedule: Schedule, day: Day) -> Bool {
+  midnight = validity.start - validity.start.floor_mod(1440)
+  window.nominal_start(position, schedule, day) returns _
+    and midnight
+      <= window.nominal_start(position, schedule, day)
+      < validity.end.ceil_div(1440) * 1440
+}
+
+spec fn is_same_date(a: Int, b: Int) -> Bool { a.floor_div(1440) == b.floor_div(1440) }
 
 // Returns the windows in order, or fails for the earliest one that can't be allowed.
 pub fn plan(position: Position, validity: Validity, schedule: Schedule) -> Draft {
   claim if succeeds { result.validity == validity }
 
-  // Each day has a window, and none is trimmed to fit.
-  claim if succeeds {
-    result.windows.size == scheduled_days(position, validity, schedule).size
-  }
-
+  // Each window is the one that was asked for on some day, so none is trimmed to fit.
   claim if succeeds {
     every each in result.windows {
-      (any day: Day { each.is_for(schedule, position, day) })
+      any day: Day { each.is_for(schedule, position, day) }
     }
   }
 
-  // A window that's called outside really is one of the schedule's, and really is outside.
+  // Of all the days there are, each that's due has its window. The only ones that may be left out
+  // are wholly outside the validity, on a date that another window uses.
+  claim if succeeds {
+    every day: Day {
+      if is_due(position, validity, schedule, day) {
+        start = window.nominal_start(position, schedule, day)
+        (any each in result.windows {
+          each.start == start and each.is_for(schedule, position, day)
+        })
+          or (start >= validity.end
+            and any each in result.windows { is_same_date(each.end, start) })
+          or (window.on_day(position, schedule, day) returns early
+            and early.end <= validity.start
+            and any each in result.windows { is_same_date(each.start, start) })
+      }
+    }
+  }
+
+  // Whatever the rule on days, a start that comes while the notice is valid is never passed over,
+  // and nor is a sunrise or a sunset that's missing then.
+  claim if succeeds and schedule.start is :clock(clock) {
+    every minute in validity.start..validity.end {
+      if minute.floor_mod(1440) == clock {
+        any each in result.windows { each.start == minute }
+      }
+    }
+  }
+
+  claim if succeeds and schedule.start is :sun(event, offset) {
+    every day: Day {
+      if sun.occurrence(position, event, day) returns found
+          and validity.start <= found.minute + offset < validity.end {
+        found.missing is none and any each in result.windows { each.start == found.minute + offset }
+      }
+    }
+  }
+
+  // A refusal is true of a day that's due.
   claim if fails Refusal.outside(each) {
-    (any day: Day { each.is_for(schedule, position, day) })
-      and (each.start < validity.start or each.end > validity.end)
+    (any day: Day {
+      each.is_for(schedule, position, day) and is_due(position, validity, schedule, day)
+    }) and (each.start < validity.start or each.end > validity.end)
+  }
+
+  claim if fails Refusal.bad_window(problem) {
+    any day: Day {
+      problem.is_real(schedule, position, day) and is_due(position, validity, schedule, day)
+    }
+  }
+
+  claim if fails Refusal.no_windows {
+    every day: Day { not is_due(position, validity, schedule, day) }
   }
 
   var windows = List<Window>()
-  for day in scheduled_days(position, validity, schedule) {
+  days = scheduled_days(position, validity, schedule)
+  for at, day in days {
+    invariant windows.size == at
+    invariant every i, each in windows {
+      each.is_for(schedule, position, days[i])
+        and each.start == window.nominal_start(position, schedule, days[i])
+        and window.on_day(position, schedule, days[i]) returns _
+        and each == window.on_day(position, schedule, days[i])
+        and validity.start <= each.start
+        and each.end <= validity.end
+    }
+
     found = window.on_day(position, schedule, day) catch problem {
       fail Refusal.bad_window(problem)
     }
 
     if found.start < validity.start or found.end > validity.end { fail Refusal.outside(found) }
     windows.push(found)
+  }
+
+  prove if schedule.start is :clock(clock) {
+    every minute in validity.start..validity.end {
+      if minute.floor_mod(1440) == clock {
+        is_due(position, validity, schedule, minute.floor_div(1440))
+          and window.nominal_start(position, schedule, minute.floor_div(1440)) == minute
+          and days.has(minute.floor_div(1440))
+      }
+    }
+  }
+
+  prove if schedule.start is :sun(event, offset) {
+    every day: Day {
+      if sun.occurrence(position, event, day) returns found
+          and validity.start <= found.minute + offset < validity.end {
+        is_due(position, validity, schedule, day)
+          and window.nominal_start(position, schedule, day) == found.minute + offset
+          and days.has(day)
+      }
+    }
   }
 
   if windows.is_empty() { fail Refusal.no_windows }
@@ -49,28 +140,84 @@ pub fn plan(position: Position, validity: Validity, schedule: Schedule) -> Draft
 // With its offset, a sun term is never this many dates from its solar day.
 const search_days = 3
 
+spec fn is_rising(days: [Day]) -> Bool {
+  every j in 0..days.size {
+    every i in 0..j { days[i] < days[j] }
+  }
+}
+
 // Returns the days whose windows start on one of the validity's UTC dates. Where the sun rises or
 // sets near midnight UTC, a date can have two such windows, or none.
-fn scheduled_days(position: Position, validity: Validity, schedule: Schedule) -> List<Day> {
+fn due_days(position: Position, validity: Validity, schedule: Schedule) -> List<Day> {
+  claim is_rising(result)
+  claim every day in result { is_due(position, validity, schedule, day) }
+
+  claim every day: Day {
+    if is_due(position, validity, schedule, day) { result.has(day) }
+  }
+
   first_date = validity.first_day()
   last_date = validity.last_day()
   var days = List<Day>()
-  for day in first_date - search_days..=last_date + search_days {
+  for day in first_date - search_days..last_date + search_days + 1 {
+    invariant is_rising(days)
+    invariant every kept in days { kept < day and is_due(position, validity, schedule, kept) }
+
+    invariant every earlier: Day {
+      if earlier < day and is_due(position, validity, schedule, earlier) { days.has(earlier) }
+    }
+
     date = utc.day_of(window.nominal_start(position, schedule, day))
     if first_date <= date <= last_date { days.push(day) }
   }
 
-  // A window that's wholly outside is left out if its neighbor already uses that date. The last
-  // date can have two of them.
+  days
+}
+
+// Returns the days that are due, less any whose window is wholly outside the validity on a date
+// that its neighbor already uses.
+fn scheduled_days(position: Position, validity: Validity, schedule: Schedule) -> List<Day> {
+  claim is_rising(result)
+  claim every day in result { is_due(position, validity, schedule, day) }
+
+  claim every day: Day {
+    if is_due(position, validity, schedule, day) {
+      start = window.nominal_start(position, schedule, day)
+      result.has(day)
+        or (start >= validity.end
+          and result.last() is some(last)
+          and end_of(position, schedule, last) is some(end)
+          and end.floor_div(1440) >= start.floor_div(1440))
+        or (end_of(position, schedule, day) is some(end)
+          and end <= validity.start
+          and result.first() is some(first)
+          and is_same_date(window.nominal_start(position, schedule, first), validity.start))
+    }
+  }
+
+  var days = due_days(position, validity, schedule)
+  spec due = days
+
+  // The last date can have two such windows.
   while days is [.., previous, last]
       and window.nominal_start(position, schedule, last) >= validity.end
       and end_of(position, schedule, previous) is some(end)
-      and utc.day_of(end) >= last_date {
+      and utc.day_of(end) >= validity.last_day() {
+    invariant days.size <= due.size and days == due[..days.size]
+    invariant every i in days.size..due.size {
+      window.nominal_start(position, schedule, due[i]) >= validity.end
+    }
+
+    invariant days.size == due.size
+      or (days.last() is some(kept)
+        and end_of(position, schedule, kept) is some(until)
+        and until.floor_div(1440) >= (validity.end - 1).floor_div(1440))
+
     _ = days.pop()
   }
 
   if days is [first, second, ..]
-      and utc.day_of(window.nominal_start(position, schedule, second)) == first_date
+      and utc.day_of(window.nominal_start(position, schedule, second)) == validity.first_day()
       and end_of(position, schedule, first) is some(end)
       and end <= validity.start {
     _ = days.remove(0)

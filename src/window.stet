@@ -95,6 +95,10 @@ pub spec fn Problem.is_real(self, schedule: Schedule, position: Position, day: I
 pub fn on_day(position: Position, schedule: Schedule, day: Day) -> Window {
   claim if succeeds { result.is_for(schedule, position, day) }
   claim if succeeds { result.start == nominal_start(position, schedule, day) }
+  claim if succeeds and schedule.start is :sun(event, _) {
+    sun.occurrence(position, event, day).missing is none
+  }
+
   claim if fails problem { problem.is_real(schedule, position, day) }
 
   // From a clock time, it doesn't run past another day's event, or stretch one that has closed up.
