@@ -1,5 +1,6 @@
 // UTC to the minute, which is all that a notice can say.
 import time
+import ./reading
 
 pub type Minute = Int  // Minutes since 1970 began.
 pub type Day = Int     // Days since 1970 began.
@@ -37,8 +38,20 @@ pub fn parse_clock(text: Str) -> ClockTime? {
 
 // Formats the minute's time of day as HHMM.
 pub fn format_clock(minute: Minute) -> Text {
+  claim reading.clock_in(result) == minute.floor_mod(1440) and reading.is_word(result)
+
   clock = clock_time(minute)
+  proof two_digits(clock / 60)
+  proof two_digits(clock % 60)
   "{(clock / 60).zero_pad(2)}{(clock % 60).zero_pad(2)}"
+}
+
+pub proof fn two_digits(number: Int) {
+  require 0 <= number < 100
+  claim zero_padded(number, 2).size == 2 and zero_padded(number, 2).parse_digits(10) == number
+  claim reading.is_word(zero_padded(number, 2))
+
+  number_reads_back(number, 2)
 }
 
 // Formats a minute as in 2027-01-10 0630.

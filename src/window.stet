@@ -1,4 +1,5 @@
 // One day's window: the schedule's two terms, turned into minutes at the aerodrome.
+import ./reading
 import ./schedule { Offset, Schedule, Term }
 import ./sun { Occurrence, Position }
 import ./utc { Day, Minute }
@@ -24,7 +25,12 @@ pub fn Window.new(start: Minute, end: Minute) -> Window {
 // A window's date is the UTC date on which it starts.
 pub fn Window.day(self) -> Day { utc.day_of(@start) }
 
-pub fn Window.clock_range(self) -> Text { "{utc.format_clock(@start)}-{utc.format_clock(@end)}" }
+pub fn Window.clock_range(self) -> Text {
+  claim reading.times_in(result) == (@start.floor_mod(1440), @end.floor_mod(1440))
+  claim reading.is_word(result)
+
+  "{utc.format_clock(@start)}-{utc.format_clock(@end)}"
+}
 
 // Between a clock time and a sun term, an end that's less than this long before the start is a
 // window that has closed up, and not one of nearly a day.
