@@ -4,9 +4,12 @@
 //
 // A date is the one on which its window starts, and an end that's earlier on the clock is on the
 // next day. Years are only written if the validity has some date twice.
+part proofs/notice
+
 import time
 import ./draft { Draft }
-import ./utc { Day }
+import ./reading { Named }
+import ./utc
 import ./validity { Validity }
 import ./window { Window }
 
@@ -27,13 +30,13 @@ pub fn reads_back(text: Str, draft: Draft) -> Bool {
 }
 
 fn write(draft: Draft) -> Text {
-  var groups = Map<Text, List<Day>>()
+  var groups = Map<Text, List<time.Date>>()
   for each in draft.windows {
-    groups.get_or_insert(each.clock_range(), []).push(each.day())
+    groups.get_or_insert(each.clock_range(), []).push(utc.date(each.day()))
   }
 
   has_years = needs_years(draft.validity)
-  groups.map((times, days) => "{write_dates(days, has_years)} {times}\n").join("")
+  groups.map((times, dates) => "{date_words(dates, has_years).join(" ")} {times}\n").join("")
 }
 
 fn needs_years(validity: Validity) -> Bool {
@@ -43,33 +46,85 @@ fn needs_years(validity: Validity) -> Bool {
 }
 
 // Consecutive dates in one month.
-data Run { first: time.Date, last_day: Int }
+data Run { first: time.Date, last_day: time.Day } where first.day <= last_day
 
-fn runs_of(days: [Day]) -> List<Run> {
+fn runs_of(dates: [time.Date]) -> List<Run> {
+  claim result.flat_map(run => run.dates()) == dates.map(named)
+
   var runs = List<Run>()
-  for at, day in days {
-    date = utc.date(day)
-    if at > 0 and days[at - 1] == day - 1 and date.day > 1 {
-      runs[runs.size - 1].last_day = date.day
+  for at, date in dates {
+    invariant runs.flat_map(run => run.dates()) == dates[..at].map(named)
+
+    spec before = runs
+    if runs.last() is some(run) and run.is_followed_by(date) {
+      longer = Run { first: run.first, last_day: date.day }
+      prove longer.dates() == run.dates() + [named(date)]
+      runs[runs.size - 1] = longer
+      prove runs[..runs.size - 1] == before[..runs.size - 1]
     } else {
       runs.push(Run { first: date, last_day: date.day })
+      prove runs[runs.size - 1].dates() == [named(date)]
     }
   }
 
   runs
 }
 
-fn write_dates(days: [Day], has_years: Bool) -> Text {
-  var words = List<Text>(), previous: time.Date? = none
-  for Run { first, last_day } in runs_of(days) {
-    if has_years and previous?.year != first.year { words.push("{first.year}") }
-    if previous?.year_month() != first.year_month() { words.push(months[first.month - 1]) }
-    range_end = if last_day > first.day { "-{last_day.zero_pad(2)}" } else { "" }
-    words.push(first.day.zero_pad(2) + range_end)
-    previous = first
+fn Run.is_followed_by(self, date: time.Date) -> Bool {
+  date.year == @first.year and date.month == @first.month and date.day == @last_day + 1
+}
+
+fn Run.word(self) -> Text {
+  claim reading.days_in(result) == (@first.day, @last_day) and reading.is_word(result)
+
+  proof utc.two_digits(@first.day)
+  proof utc.two_digits(@last_day)
+  first = @first.day.zero_pad(2)
+  if @last_day > @first.day { "{first}-{@last_day.zero_pad(2)}" } else { first }
+}
+
+fn month_word(month: time.Month) -> Text {
+  claim reading.month_in(result) == month and reading.is_word(result)
+
+  months[month - 1]
+}
+
+fn year_word(year: time.Year) -> Text {
+  claim result.size == 4 and result.parse_digits(10) == year and reading.is_word(result)
+
+  proof number_reads_back(year, 4)
+  year.zero_pad(4)
+}
+
+fn date_words(dates: [time.Date], has_years: Bool) -> List<Text> {
+  claim every word in result { reading.is_word(word) }
+  claim every opening: time.Date {
+    if has_years or every date in dates { is_implied(named(date), opening) } {
+      reading.dates_in(result, opening).dates == dates.map(named)
+    }
   }
 
-  words.join(" ")
+  runs = runs_of(dates)
+  var words = List<Text>(), previous: time.Date? = none
+  for at, run in runs {
+    invariant every word in words { reading.is_word(word) }
+    invariant every opening: time.Date {
+      if has_years or every date in dates { is_implied(named(date), opening) } {
+        so_far = reading.dates_in(words, opening)
+        so_far.dates == runs[..at].flat_map(each => each.dates())
+          and so_far.month == (previous?.month else 0)
+          and so_far.year == if has_years { previous?.year } else { none }
+      }
+    }
+
+    is_new_year = previous?.year != run.first.year
+    if is_new_year and has_years { words.push(year_word(run.first.year)) }
+    if is_new_year or previous?.month != run.first.month { words.push(month_word(run.first.month)) }
+    words.push(run.word())
+    previous = run.first
+  }
+
+  words
 }
 
 // Returns the windows that the text names, in order, or none if it isn't a schedule text.
