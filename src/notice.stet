@@ -8,8 +8,8 @@ part proofs/notice
 
 import time
 import ./draft { Draft }
-import ./reading { Named }
-import ./utc
+import ./reading { Named, Span }
+import ./utc { ClockTime }
 import ./validity { Validity }
 import ./window { Window }
 
@@ -17,31 +17,83 @@ const months: List<Text> = [
   "JAN", "FEB", "MAR", "APR", "MAY", "JUN", "JUL", "AUG", "SEP", "OCT", "NOV", "DEC",
 ]
 
+spec fn span_of(window: Window) -> Span? { Span { start: window.start, end: window.end } }
+
 pub fn text(draft: Draft) -> Text {
-  claim reads_back(result, draft)
+  claim never panics
 
-  written = write(draft)
-  if not reads_back(written, draft) { panic("the schedule text doesn't read back as its windows") }
-  written
-}
+  // Read back, it gives each of the draft's windows once, and nothing else.
+  claim is_permutation(reading.windows_in(result, draft.validity), draft.windows.map(span_of))
 
-pub fn reads_back(text: Str, draft: Draft) -> Bool {
-  read(text, draft.validity) is some(windows) and windows == draft.windows
-}
+  spec opening = opening_of(draft.validity)
+  by_times = draft.windows.group_by(clock_times)
+  groups = by_times.entry_list()
+  var lines = List<Text>()
+  for at, group in groups {
+    invariant lines.size == at and every line in lines { not line.has('\n') }
+    invariant lines.flat_map(line => reading.line_windows(line, opening))
+      == groups[..at].flat_map(each => each.value).map(span_of)
 
-fn write(draft: Draft) -> Text {
-  var groups = Map<Text, List<time.Date>>()
-  for each in draft.windows {
-    groups.get_or_insert(each.clock_range(), []).push(utc.date(each.day()))
+    lines.push(write_line(group.value, draft.validity))
+    proof map_join(groups[..at].flat_map(each => each.value), group.value, span_of)
   }
 
-  has_years = needs_years(draft.validity)
-  groups.map((times, dates) => "{date_words(dates, has_years).join(" ")} {times}\n").join("")
+  proof groups_have_every_window(groups, draft.windows)
+  proof permutation_map(groups.flat_map(each => each.value), draft.windows, span_of)
+  proof lines_read_back(lines, draft.validity)
+  lines.join("\n") + "\n"
+}
+
+fn clock_times(window: Window) -> (ClockTime, ClockTime) {
+  (utc.clock_time(window.start), utc.clock_time(window.end))
+}
+
+fn write_line(windows: [Window], validity: Validity) -> Text {
+  proved require windows.size > 0
+  proved require every each in windows {
+    validity.start <= each.start < validity.end and clock_times(each) == clock_times(windows[0])
+  }
+
+  claim reading.line_windows(result, opening_of(validity)) == windows.map(span_of)
+  claim not result.has('\n')
+
+  dates = windows.map(each => utc.date(each.day()))
+  has_years = needs_years(validity)
+  prove every i, each in windows {
+    reading.span_on(named(dates[i]), each.start.floor_mod(1440), each.end.floor_mod(1440))
+      == span_of(each)
+  } by {
+    window_reads_back(each, validity)
+  }
+
+  prove has_years or every date in dates { is_implied(named(date), opening_of(validity)) }
+  var words = date_words(dates, has_years)
+  spec dates_part = words
+  prove reading.dates_in(dates_part, opening_of(validity)).dates == dates.map(named)
+  prove dates_part.size > 0
+  words.push(windows[0].clock_range())
+  prove words[..words.size - 1] == dates_part
+  proof split_undoes_join(words, ' ')
+  proof words_make_one_line(words)
+  words.join(" ")
 }
 
 fn needs_years(validity: Validity) -> Bool {
+  claim result
+    or every day in validity.start.floor_div(1440)..(validity.end - 1).floor_div(1440) + 1 {
+      is_implied(named(time.date_of_epoch_day(day)), opening_of(validity))
+    }
+
   first = utc.date(validity.first_day())
   last = utc.date(validity.last_day())
+  prove every day in validity.first_day()..validity.last_day() + 1 {
+    not is_earlier(time.date_of_epoch_day(day), first)
+      and not is_earlier(last, time.date_of_epoch_day(day))
+  } by {
+    dates_are_in_order(validity.first_day(), day)
+    dates_are_in_order(day, validity.last_day())
+  }
+
   (last.year, last.month, last.day) >= (first.year + 1, first.month, first.day)
 }
 
@@ -126,46 +178,3 @@ fn date_words(dates: [time.Date], has_years: Bool) -> List<Text> {
 
   words
 }
-
-// Returns the windows that the text names, in order, or none if it isn't a schedule text.
-fn read(text: Str, validity: Validity) -> List<Window>? {
-  opening = utc.date(validity.first_day())
-  var windows = List<Window>()
-  for line in text.lines() {
-    (dates, some(times)) = line.cut_last(' ') else return none
-    (from, some(to)) = times.cut('-') else return none
-    opens = try utc.parse_clock(from)
-    closes = try utc.parse_clock(to)
-    for date in try read_dates(dates, opening) {
-      start = utc.midnight(date.day_number()) + opens
-      found = Window(start, utc.next_at(closes, start)) catch _ { return none }
-      windows.push(found)
-    }
-  }
-
-  windows.sort_by(each => each.start)
-  windows
-}
-
-// A date with no year is the first such date on or after `opening`.
-fn read_dates(text: Str, opening: time.Date) -> List<time.Date>? {
-  var dates = List<time.Date>(), year: Int? = none, month: Int? = none
-  for word in text.words() {
-    if months.find_where(name => name == word) is some(index) {
-      month = index + 1
-    } else if word.size == 4 {
-      year = try word.parse_digits(10)
-    } else {
-      (first, last) = word.cut('-')
-      for day in try read_day(first)..=try read_day(last else first) {
-        has_passed = (try month, day) < (opening.month, opening.day)
-        implied_year = if has_passed { opening.year + 1 } else { opening.year }
-        dates.push(try time.Date.of(year else implied_year, try month, day))
-      }
-    }
-  }
-
-  dates
-}
-
-fn read_day(text: Str) -> time.Day? { time.Day.of(try text.parse_digits(10)) }

@@ -6,6 +6,54 @@ fn drafted(position: Position, from: Str, until: Str, line: Str) -> Draft {
   draft.plan(position, between(from, until), schedule.parse(line))
 }
 
+// A second reader. The claims' own, in reading.stet, can't run.
+fn reads_back(written: Str, draft: Draft) -> Bool {
+  read(written, draft.validity) is some(windows) and windows == draft.windows
+}
+
+// Returns the windows that the text names, in order, or none if it isn't a schedule written.
+fn read(written: Str, validity: Validity) -> List<Window>? {
+  opening = utc.date(validity.first_day())
+  var windows = List<Window>()
+  for line in written.lines() {
+    (dates, some(times)) = line.cut_last(' ') else return none
+    (from, some(to)) = times.cut('-') else return none
+    opens = try utc.parse_clock(from)
+    closes = try utc.parse_clock(to)
+    for date in try read_dates(dates, opening) {
+      start = utc.midnight(date.day_number()) + opens
+      found = Window(start, utc.next_at(closes, start)) catch _ { return none }
+      windows.push(found)
+    }
+  }
+
+  windows.sort_by(each => each.start)
+  windows
+}
+
+// A date with no year is the first such date on or after `opening`.
+fn read_dates(written: Str, opening: time.Date) -> List<time.Date>? {
+  var dates = List<time.Date>(), year: Int? = none, month: Int? = none
+  for word in written.words() {
+    if months.find_where(name => name == word) is some(index) {
+      month = index + 1
+    } else if word.size == 4 {
+      year = try word.parse_digits(10)
+    } else {
+      (first, last) = word.cut('-')
+      for day in try read_day(first)..=try read_day(last else first) {
+        has_passed = (try month, day) < (opening.month, opening.day)
+        implied_year = if has_passed { opening.year + 1 } else { opening.year }
+        dates.push(try time.Date.of(year else implied_year, try month, day))
+      }
+    }
+  }
+
+  dates
+}
+
+fn read_day(written: Str) -> time.Day? { time.Day.of(try written.parse_digits(10)) }
+
 test "days whose times agree share a line" {
   expect text(drafted(london, "2701100000", "2701232359", "0800-1600")) == "JAN 10-23 0800-1600\n"
   expect text(drafted(london, "2701100000", "2701112359", "SR+30-SS"))
@@ -35,7 +83,7 @@ test "one date can have two windows" {
     == "MAR 24 0000-1210\nMAR 24 2359-1211\n"
 }
 
-test "the check rejects any other text" {
+test "the second reader rejects any other text" {
   nights = drafted(london, "2701102200", "2701130600", "2200-0600")
   expect reads_back("JAN 10-12 2200-0600\n", nights)
   wrong = each(
@@ -70,7 +118,7 @@ test "any draft reads back, with each pair of times on one line" (
 
   period = Validity { start: first * 1440, end }
   accepted = draft.plan(place.position(), period, daily) catch _ { return }
-  written = write(accepted)
+  written = text(accepted)
   expect read(written, period) == accepted.windows
   expect written.lines().size == Set.of(accepted.windows.map(each => each.clock_range())).size
 }
