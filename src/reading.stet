@@ -1,7 +1,8 @@
-// What a schedule text means to someone who has only the text and the notice's validity.
+// What a schedule text means to someone who has only the text and the notice's validity, and what
+// a time in the table means.
 //
-// This is for claims, and never runs. It shares no code with the writer in notice.stet, so that one
-// slip can't change both.
+// This is for claims, and never runs. It shares no code with the writers, so that one slip can't
+// change both.
 import time
 import ./validity { Validity }
 
@@ -36,6 +37,12 @@ pub spec fn span_on(date: Named, opens: Int, closes: Int) -> Span? {
 
   midnight = time.epoch_day(time.Date { year, month, day }) * 1440
   Span { start: midnight + opens, end: midnight + closes + if closes <= opens { 1440 } else { 0 } }
+}
+
+// YYYY-MM-DD HHMM
+pub spec fn minute_in(cell: [u8]) -> Int? {
+  if cell.size != 15 or cell[10] != ' ' { return none }
+  time.epoch_day(try time.parsed_date(cell[..10])) * 1440 + try clock_in(cell[11..])
 }
 
 // HHMM-HHMM

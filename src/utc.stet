@@ -55,7 +55,14 @@ pub proof fn two_digits(number: Int) {
 }
 
 // Formats a minute as in 2027-01-10 0630.
-pub fn format(minute: Minute) -> Text { "{date(day_of(minute))} {format_clock(minute)}" }
+pub fn format(minute: Minute) -> Text {
+  claim reading.minute_in(result) == minute
+
+  on = date(day_of(minute))
+  proof time.date_round_trip_from_day(day_of(minute))
+  proof time.date_text_round_trip(on, "")
+  "{on} {format_clock(minute)}"
+}
 
 expect parse_clock("0630") == 390 and parse_clock("23:59") == 1439
 expect format(midnight(20_828) + 390) == "2027-01-10 0630"

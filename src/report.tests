@@ -1,0 +1,35 @@
+import ./samples { NoticeDay, london, sydney }
+import ./schedule { Schedule }
+import ./utc { ClockTime }
+import ./validity { Validity }
+
+test "a row has a window's start, end and length" (
+  first: NoticeDay,
+  from: ClockTime,
+  to: ClockTime,
+) {
+  length = (to - from).floor_mod(1440)
+  start = first * 1440 + from
+  end = validity.NoticeTime.of(start + 1440 + length) else return
+  if length == 0 { return }
+
+  daily = Schedule { start: :clock(from), end: :clock(to) }
+  lines = windows_table(draft.plan(london, Validity { start, end }, daily))
+  expect lines.lines().size == 3
+  for at, line in lines.lines()[1..] {
+    cells = line.words().list()
+    expect cells.size == 6
+    expect validity.parse_time("{cells[0]} {cells[1]}") == start + at * 1440
+    expect validity.parse_time("{cells[2]} {cells[3]}") == start + at * 1440 + length
+    expect cells[4] == "{length / 60}h" and cells[5] == "{length % 60 / 10}{length % 10}m"
+  }
+}
+
+test "a position names its hemispheres" {
+  expect describe(Aerodrome {
+    code: "YSSY",
+    name: "Sydney",
+    latitude: sydney.latitude,
+    longitude: sydney.longitude,
+  }) == "YSSY Sydney (33.95S 151.18E)"
+}
