@@ -39,7 +39,7 @@ pub fn Asker.ask<T: Owned>(
 ) -> T {
   label = "{question}: "
   loop {
-    line = @edit_line(label, typed => complaint_of(typed, parse), mistake) else @read_line(label)
+    line = @next_line(label, typed => complaint_of(typed, parse), mistake)
     return parse(line) catch complaint {
       if complaint.span is some(span) { say(pointing_at(line, span)) }
       say(complaint.message)
@@ -53,6 +53,16 @@ pub fn say(text: Str) { io.print_error(text) }
 fn complaint_of<T: Owned>(line: Str, parse: readonly fn(Str) -> T fails Complaint) -> Complaint? {
   _ = parse(line) catch complaint { return complaint }
   none
+}
+
+// Every answer comes through here, from a terminal or not.
+fn Asker.next_line(
+  edit self,
+  label: Str,
+  check: readonly fn(Str) -> Complaint?,
+  mistake: readonly fn(Str) -> Span?,
+) -> Text {
+  @edit_line(label, check, mistake) else @read_line(label)
 }
 
 // Returns none if there's no terminal that can edit a line.

@@ -1,4 +1,5 @@
 // The questions, in order: aerodrome, validity, schedule, and whether to print it.
+import io
 import ./ask { Asker, Complaint, Span, say }
 import ./catalog { Aerodrome, Catalog }
 import ./draft { Draft }
@@ -14,15 +15,49 @@ type Step =
   | end(Aerodrome, NoticeTime)
   | schedule(Aerodrome, Validity)
 
+// These are the answers that were last given.
+spec fn is_last_place(place: Aerodrome) -> Bool {
+  last ask_aerodrome returned given and identical(given, place)
+}
+
+spec fn is_last_start(start: Int) -> Bool { last ask_start returned some(given) and given == start }
+
+spec fn is_last_period(period: Validity) -> Bool {
+  is_last_start(period.start) and last ask_end returned some(given) and given == period
+}
+
+// The draft was planned for this aerodrome and validity, and for the schedule that was last given.
+// The last review was of it, and got a yes.
+spec fn is_agreed(drafted: Draft, place: Aerodrome, period: Validity) -> Bool {
+  last ask_schedule returned some(daily)
+    and last draft.plan(position, during, asked_for) returned planned
+    and identical(position, place.position())
+    and during == period
+    and asked_for == daily
+    and planned == drafted
+    and last review(_, named, reviewed) returned true
+    and identical(named, place)
+    and reviewed == drafted
+}
+
 // Returns the draft that the person approved.
 pub fn run(edit asker: Asker, aerodromes: Catalog) -> Draft {
   claim if succeeds {
-    report.windows_table(result) called and last is_approved returned true
+    last ask_aerodrome returned place
+      and is_last_period(result.validity)
+      and is_agreed(result, place, result.validity)
   }
 
   say("Type part of an aerodrome's code or name. Later, \"back\" returns to the question before.")
   var step = Step.aerodrome
   loop {
+    invariant match step {
+      :aerodrome => true
+      :start(place) => is_last_place(place)
+      :end(place, start) => is_last_place(place) and is_last_start(start)
+      :schedule(place, period) => is_last_place(place) and is_last_period(period)
+    }
+
     step = match step {
       :aerodrome => :start(ask_aerodrome(edit asker, aerodromes))
       :start(place) => match ask_start(edit asker) {
@@ -85,6 +120,8 @@ fn ask_start(edit asker: Asker) -> NoticeTime? {
 }
 
 fn ask_end(edit asker: Asker, start: NoticeTime) -> Validity? {
+  claim if succeeds and result is some(period) { period.start == start }
+
   ask_or_back(edit asker, "Valid until", line => validity.parse_end(line, start) catch problem {
     fail Complaint { message: problem.message }
   })
@@ -118,7 +155,7 @@ fn ask_or_back<T: Owned>(
 
 fn ask_until_approved(edit asker: Asker, place: Aerodrome, period: Validity) -> Draft? {
   claim if succeeds and result is some(approved) {
-    report.windows_table(approved) called and last is_approved returned true
+    approved.validity == period and is_agreed(approved, place, period)
   }
 
   say("A schedule is a start and an end, as in SR+30-SS, SS-15 to 0600 or 0800-1600 (UTC).")
@@ -129,11 +166,27 @@ fn ask_until_approved(edit asker: Asker, place: Aerodrome, period: Validity) -> 
       continue
     }
 
-    say("\n{report.describe(place)}, valid {utc.format(period.start)} to {utc.format(period.end)}")
-    say("Sunrise is rounded up to the minute, and sunset down.\n")
-    say(report.windows_table(drafted))
-    if is_approved(edit asker) { return drafted }
+    if review(edit asker, place, drafted) { return drafted }
   }
+}
+
+// Shows the draft, and returns true if the person then says yes.
+fn review(edit asker: Asker, place: Aerodrome, drafted: Draft) -> Bool {
+  // When the question is asked, the draft's table is the last thing that was said.
+  claim before is_approved(_) {
+    last report.windows_table(tabled) returned lines
+      and tabled == drafted
+      and last io.print_error(said) returned _
+      and said == lines
+  }
+
+  claim if succeeds { last is_approved returned answer and answer == result }
+
+  period = drafted.validity
+  say("\n{report.describe(place)}, valid {utc.format(period.start)} to {utc.format(period.end)}")
+  say("Sunrise is rounded up to the minute, and sunset down.\n")
+  say(report.windows_table(drafted))
+  is_approved(edit asker)
 }
 
 fn advice(refusal: draft.Refusal, daily: Schedule) -> Str {
@@ -146,6 +199,10 @@ fn advice(refusal: draft.Refusal, daily: Schedule) -> Str {
 }
 
 fn is_approved(edit asker: Asker) -> Bool {
+  claim if succeeds {
+    last Asker.next_line returned line and result == (line.trim().lower_ascii() is "y" | "yes")
+  }
+
   asker.ask("Print this schedule? (yes/no)", line => yes_or_no(line))
 }
 

@@ -3,7 +3,9 @@
 // Asks its questions on standard error, and prints only the approved text on standard output.
 import cli
 import io
+import screen_io
 import system
+import terminal
 import ./ask
 import ./catalog
 import ./interview
@@ -34,6 +36,19 @@ fn main() -> u8 {
       any notice.text(given) returned text { given == draft and printed == text.bytes }
     }
   }
+
+  // It's printed once at most, and always before a success other than --help's.
+  claim io.write_stdout.calls.size <= 1
+  claim if result == 0 { io.write_stdout returned _ or cli.report called }
+
+  // Nothing else prints. The line editor could, but is only used if it can draw on standard error.
+  claim never uses Stdout except [
+    io.write_stdout,
+    cli.read,
+    cli.report,
+    terminal.prompt,
+    screen_io.ScreenIo,
+  ]
 
   options = cli.read<Options>(program) catch e { return cli.report(e) }
   aerodromes = load_catalog(options.catalog) catch e {
