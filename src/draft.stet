@@ -17,11 +17,10 @@ pub type Refusal = outside(Window) | bad_window(window.Problem) | no_windows
 
 // A day is due a window if that would start on a UTC date that the validity touches.
 spec fn is_due(position: Position, validity: Validity, schedule: Schedule, day: Day) -> Bool {
-  midnight = validity.start - validity.start.floor_mod(1440)
+  from = validity.start.floor_div(1440) * 1440
+  until = validity.end.ceil_div(1440) * 1440
   window.nominal_start(position, schedule, day) returns _
-    and midnight
-      <= window.nominal_start(position, schedule, day)
-      < validity.end.ceil_div(1440) * 1440
+    and from <= window.nominal_start(position, schedule, day) < until
 }
 
 spec fn is_same_date(a: Int, b: Int) -> Bool { a.floor_div(1440) == b.floor_div(1440) }
@@ -112,6 +111,7 @@ pub fn plan(position: Position, validity: Validity, schedule: Schedule) -> Draft
     windows.push(found)
   }
 
+  // A start inside the validity is on a day that's due, and that can't be left out.
   prove if schedule.start is :clock(clock) {
     every minute in validity.start..validity.end {
       if minute.floor_mod(1440) == clock {
@@ -159,14 +159,7 @@ fn due_days(position: Position, validity: Validity, schedule: Schedule) -> List<
   first_date = validity.first_day()
   last_date = validity.last_day()
   var days = List<Day>()
-  for day in first_date - search_days..last_date + search_days + 1 {
-    invariant is_rising(days)
-    invariant every kept in days { kept < day and is_due(position, validity, schedule, kept) }
-
-    invariant every earlier: Day {
-      if earlier < day and is_due(position, validity, schedule, earlier) { days.has(earlier) }
-    }
-
+  for day in first_date - search_days..=last_date + search_days {
     date = utc.day_of(window.nominal_start(position, schedule, day))
     if first_date <= date <= last_date { days.push(day) }
   }
@@ -196,23 +189,12 @@ fn scheduled_days(position: Position, validity: Validity, schedule: Schedule) ->
   }
 
   var days = due_days(position, validity, schedule)
-  spec due = days
 
   // The last date can have two such windows.
   while days is [.., previous, last]
       and window.nominal_start(position, schedule, last) >= validity.end
       and end_of(position, schedule, previous) is some(end)
       and utc.day_of(end) >= validity.last_day() {
-    invariant days.size <= due.size and days == due[..days.size]
-    invariant every i in days.size..due.size {
-      window.nominal_start(position, schedule, due[i]) >= validity.end
-    }
-
-    invariant days.size == due.size
-      or (days.last() is some(kept)
-        and end_of(position, schedule, kept) is some(until)
-        and until.floor_div(1440) >= (validity.end - 1).floor_div(1440))
-
     _ = days.pop()
   }
 

@@ -38,6 +38,7 @@ pub fn text(draft: Draft) -> Text {
     proof map_join(groups[..at].flat_map(each => each.value), group.value, span_of)
   }
 
+  // The lines read back as the groups, one after another, and those only reorder the windows.
   proof groups_have_every_window(groups, draft.windows)
   proof permutation_map(groups.flat_map(each => each.value), draft.windows, span_of)
   proof lines_read_back(lines, draft.validity)
@@ -86,14 +87,6 @@ fn needs_years(validity: Validity) -> Bool {
 
   first = utc.date(validity.first_day())
   last = utc.date(validity.last_day())
-  prove every day in validity.first_day()..validity.last_day() + 1 {
-    not is_earlier(time.date_of_epoch_day(day), first)
-      and not is_earlier(last, time.date_of_epoch_day(day))
-  } by {
-    dates_are_in_order(validity.first_day(), day)
-    dates_are_in_order(day, validity.last_day())
-  }
-
   (last.year, last.month, last.day) >= (first.year + 1, first.month, first.day)
 }
 
@@ -129,6 +122,7 @@ fn Run.is_followed_by(self, date: time.Date) -> Bool {
 fn Run.word(self) -> Text {
   claim reading.days_in(result) == (@first.day, @last_day) and reading.is_word(result)
 
+  // Each day takes two digits, so a range isn't mistaken for a year.
   proof utc.two_digits(@first.day)
   proof utc.two_digits(@last_day)
   first = @first.day.zero_pad(2)
@@ -144,7 +138,6 @@ fn month_word(month: time.Month) -> Text {
 fn year_word(year: time.Year) -> Text {
   claim result.size == 4 and result.parse_digits(10) == year and reading.is_word(result)
 
-  proof number_reads_back(year, 4)
   year.zero_pad(4)
 }
 

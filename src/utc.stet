@@ -50,18 +50,13 @@ pub proof fn two_digits(number: Int) {
   require 0 <= number < 100
   claim zero_padded(number, 2).size == 2 and zero_padded(number, 2).parse_digits(10) == number
   claim reading.is_word(zero_padded(number, 2))
-
-  number_reads_back(number, 2)
 }
 
 // Formats a minute as in 2027-01-10 0630.
 pub fn format(minute: Minute) -> Text {
   claim reading.minute_in(result) == minute
 
-  on = date(day_of(minute))
-  proof time.date_round_trip_from_day(day_of(minute))
-  proof time.date_text_round_trip(on, "")
-  "{on} {format_clock(minute)}"
+  "{date(day_of(minute))} {format_clock(minute)}"
 }
 
 expect parse_clock("0630") == 390 and parse_clock("23:59") == 1439

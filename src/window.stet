@@ -166,15 +166,6 @@ fn first_day_after(position: Position, event: sun.Event, offset: Offset, after: 
   }
 
   var day = utc.day_of(after - offset) - 2  // An event can be two UTC dates after its solar day.
-  while sun.occurrence(position, event, day).minute + offset <= after {
-    invariant every earlier: Day {
-      if earlier < day and sun.occurrence(position, event, earlier) returns found {
-        found.minute + offset <= after
-      }
-    }
-
-    day += 1
-  }
-
+  while sun.occurrence(position, event, day).minute + offset <= after { day += 1 }
   day
 }

@@ -19,20 +19,6 @@ spec fn opening_of(validity: Validity) -> time.Date {
   time.date_of_epoch_day(validity.start.floor_div(1440))
 }
 
-spec fn is_earlier(a: time.Date, b: time.Date) -> Bool {
-  a.year < b.year
-    or (a.year == b.year and (a.month < b.month or (a.month == b.month and a.day < b.day)))
-}
-
-proof fn dates_are_in_order(day: Int, later: Int) {
-  require 0 <= day <= later < 47_482
-  claim not is_earlier(time.date_of_epoch_day(later), time.date_of_epoch_day(day))
-
-  time.date_round_trip_from_day(day)
-  time.date_round_trip_from_day(later)
-  time.epoch_day_is_monotonic(time.date_of_epoch_day(later), time.date_of_epoch_day(day))
-}
-
 // A date and two clock times are enough to give a window.
 proof fn window_reads_back(window: Window, validity: Validity) {
   require validity.start <= window.start < validity.end
@@ -42,8 +28,6 @@ proof fn window_reads_back(window: Window, validity: Validity) {
     window.start.floor_mod(1440),
     window.end.floor_mod(1440),
   ) == span_of(window)
-
-  time.date_round_trip_from_day(window.start.floor_div(1440))
 }
 
 proof fn split_undoes_join(pieces: [[u8]], separator: u8) {
@@ -51,8 +35,6 @@ proof fn split_undoes_join(pieces: [[u8]], separator: u8) {
   decreases pieces.size
   claim pieces.join([separator]).parts(separator) == pieces
 
-  last = pieces[pieces.size - 1]
-  parts_join(pieces[..pieces.size - 1].join([separator]), separator, last)
   if pieces.size > 1 { split_undoes_join(pieces[..pieces.size - 1], separator) }
 }
 
@@ -61,9 +43,6 @@ proof fn lines_read_back(lines: [[u8]], validity: Validity) {
   claim reading.windows_in(lines.join("\n") + "\n", validity)
     == lines.flat_map(line => reading.line_windows(line, opening_of(validity)))
 
-  split_undoes_join(lines, '\n')
-  parts_join(lines.join("\n"), '\n', "")
-  prove (lines.join("\n") + "\n").parts('\n') == lines + [""]
   prove (lines.join("\n") + "\n").parts('\n')[..lines.size] == lines
 }
 
@@ -113,7 +92,5 @@ proof fn only_its_group_has(window: Window, groups: [Group], windows: [Window]) 
 
   if groups.last() is some(last) {
     only_its_group_has(window, groups[..groups.size - 1], windows)
-    prove last.value.count_of(window)
-      == if last.key == clock_times(window) { windows.count_of(window) } else { 0 }
   }
 }
