@@ -32,7 +32,11 @@ pub fn plan(position: Position, validity: Validity, schedule: Schedule) -> Draft
   // Each window is the one that was asked for on some day, so none is trimmed to fit.
   claim if succeeds {
     every each in result.windows {
-      any day: Day { each.is_for(schedule, position, day) }
+      any day: Day {
+        each.is_for(schedule, position, day)
+          and window.on_day(position, schedule, day) returns found
+          and found == each
+      }
     }
   }
 

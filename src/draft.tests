@@ -38,6 +38,17 @@ test "the last night may end on the validity's last morning" {
     .starts_with("The window of 2027-01-12")
 }
 
+test "a window that ends at 0000 uses the date that begins then" {
+  expect outcome(london, "2701100000", "2701111200", "2200-0000") == "10 2200-0000"
+  expect outcome(london, "2701100000", "2701111200", "2200-2359")
+    .starts_with("The window of 2027-01-11")
+}
+
+test "windows that overlap are both kept" {
+  expect outcome(london, "2702100000", "2702112359", "SR to next 0725")
+    == "10 0726-0725, 11 0724-0725"
+}
+
 test "the first date with no sunrise is named" {
   expect outcome(tromso, "2711200000", "2712100000", "SR-SS")
     == "There's no sunrise on 2027-11-28: the sun stays down."
