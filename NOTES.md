@@ -12,6 +12,9 @@
   start is refused. `SR to next 0800` asks for the long window.
 - **Is a polar day refused even for `0800-1600`?** No. A day is refused only if it lacks an event
   that the schedule uses, since nothing else would be a guess.
+- **May two windows overlap?** The spec doesn't forbid it, so they're accepted and shown as they
+  are. It takes a window of nearly a day: at Heathrow, `SR to next 0725` runs from 0726 on
+  2027-02-10 to 0725 on the 11th, and the next window starts at 0724.
 - **Should the printed text keep SR and SS?** It has clock times, since the spec groups "days whose
   times agree".
 
@@ -22,15 +25,19 @@
 3. A sunrise or a sunset that doesn't happen is never guessed. The day is refused.
 4. Sunrise is rounded up to the minute and sunset down, so SR to SS has no darkness in it.
 5. The printed text, read back, gives exactly the windows that were shown.
-6. Nothing is printed for the notice until the person has said yes to it.
+6. Nothing is printed for the notice until the person has been shown its windows and has said yes.
+   They're the windows of the aerodrome, the validity and the schedule that were last given.
+7. The windows are in order, and none is there twice. No window that would start while the notice is
+   valid is left out.
 
 ## Other rules
 - A window may start at the validity's first minute, and end at its last.
-- A validity that ends at 0000 doesn't touch the date that begins then.
+- A validity that ends at 0000 doesn't touch the date that begins then. A window that ends at 0000
+  does use that date, as the table shows, so a later window there that's wholly outside is left out.
 - A window is shorter than 24 hours, since two clock times can't say more. A whole day is
   `0000-2359`, and 2400 isn't a time.
-- `SR-SS` is one local day's, and `SS-SR` ends the next morning. From SR to SR, or SS to SS, both are
-  the same day's unless the end has `next`.
+- `SR-SS` is one local day's, and `SS-SR` ends the next morning. From SR to SR, or SS to SS, both
+  are the same day's unless the end has `next`.
 - Offsets are added after the rounding.
 - Where sunrise or sunset drifts across midnight UTC, a date can have two windows or none. A
   validity in which no window starts is refused.

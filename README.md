@@ -47,17 +47,45 @@ with the columns `code`, `name`, `latitude` and `longitude`, in degrees north an
 
 ## What's proved and what's tested
 Proved, for every input:
-- Every window of an accepted schedule is inside the validity, ends after it starts, and is shorter
-  than a day. A window that's refused as outside the validity really is.
-- Each end of a window is the clock time that was asked for, or a sunrise or sunset plus its offset,
-  so none is trimmed, split at midnight or guessed. Sunrise is a minute when the sun is up and wasn't
-  a minute before, and sunset the reverse, going by the program's formula for the sun.
-- Text is only printed for a draft that was made into a table, and only if the last answer to
-  "Print this schedule?" was taken as a yes.
+- **The windows.** Every window of an accepted schedule is inside the validity, ends after it
+  starts, and is shorter than a day. They're in order, and none is there twice.
+- **Their times.** Each end of a window is the clock time that was asked for, or a sunrise or sunset
+  plus its offset, so none is trimmed, split at midnight or guessed. Sunrise is a minute when the
+  sun is up and wasn't a minute before, and sunset the reverse. `SR-SS` takes both from one local
+  day, and `SS-SR` ends on the next. Between a clock time and the sun, a window ends at the first
+  chance, and one that has closed up isn't stretched into the next day.
+- **Their days.** Each day whose window would start on one of the validity's dates has that window,
+  unless it's wholly outside the validity on a date that another window uses. So a schedule is never
+  accepted by dropping a start that comes during the validity, even one whose sunrise or sunset is
+  missing.
+- **Refusals.** A window that's refused as outside the validity, too long or not ending after it
+  starts really is. A date that's said to lack a sunrise or a sunset has the sun down at a local
+  noon, or up at a local midnight.
+- **The text.** Read back with nothing but the validity, it gives each window once, and no other.
+  src/reading.stet says how it's read. Writing it never panics.
+- **Approval.** Text is printed at most once, and only if the last answer on whether to print it was
+  `y` or `yes`, in any case. It's the text of the draft whose table was written to standard error
+  just before that question. The table's rows read as that draft's starts and ends, and the draft is
+  for the aerodrome, validity and schedule that were last given. Nothing else can write to standard
+  output but the option parser, as for `--help`, and the line editor.
 
-Checked on every run: before the text is printed, it's read back and compared with the windows. If
-they differed, the program would stop and print nothing.
+Where the proofs stop:
+- They take the program's formula for the sun as the truth, and look for one sunrise and one sunset
+  in each local day, on either side of its noon.
+- They start from the answers as they were understood, and not as they were typed, except for the
+  yes.
+- They follow the table's cells as far as the library that lines them up. Nothing checks that
+  standard error could be written, or that anyone was looking.
+- Apart from writing the text, they don't rule out a panic.
 
-Only tested: the formula for the sun (against a second one, at all latitudes), which days get a
-window and which day's event ends it, that a good schedule is accepted, reading what's typed, the
-search, and the wording of the table and the refusals.
+Checked on every run: the formula never puts noon more than 17 minutes from mean time, or the
+program stops before it shows a table. A test tries that on every day from 2000 to 2099.
+
+Only tested:
+- The formula for the sun, against a second one at all latitudes, and that SR to SS has no darkness.
+- That a first or last window which may be left out is left out, and not refused, and that a refusal
+  names the earliest date at fault. Both are compared with a model, at each edge of a window.
+- That days whose times agree share a line.
+- Reading what's typed, the catalog and its search, and that the line editor stays off standard
+  output.
+- The table's layout, heading and lengths, and the wording of the refusals.
