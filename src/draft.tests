@@ -29,6 +29,16 @@ test "a first or last day that misses the validity altogether is refused, and no
     .starts_with("The window of 2027-01-12")
 }
 
+test "a first day whose sunrise is on the UTC date before is refused, and not dropped" {
+  expect outcome(sydney, "2701100000", "2701121000", "SR+30-SS")
+    == "The window of 2027-01-09, 1925-0910, starts before the validity does, at 2027-01-10 0000."
+  expect outcome(dhaka, "2710220000", "2710241300", "SR-SS")
+    == "The window of 2027-10-21, 2359-1126, starts before the validity does, at 2027-10-22 0000."
+  expect outcome(sydney, "2701100909", "2701111000", "SR-SS")
+    .starts_with("The window of 2027-01-09")
+  expect outcome(sydney, "2701100910", "2701111000", "SR-SS") == "10 1856-0910"
+}
+
 test "the last night may end on the validity's last morning" {
   expect outcome(london, "2701102200", "2701120600", "2200-0600") == "10 2200-0600, 11 2200-0600"
   expect outcome(sydney, "2701091800", "2701111000", "SR-SS") == "9 1855-0910, 10 1856-0910"
