@@ -77,6 +77,17 @@ pub fn plan(position: Position, validity: Validity, schedule: Schedule) -> Draft
     }
   }
 
+  // Nor is a window that reaches into the validity, if it's for one of the validity's own days.
+  claim if succeeds {
+    every day in validity.start.floor_div(1440)..validity.end.ceil_div(1440) {
+      if window.on_day(position, schedule, day) returns found
+          and found.start < validity.end
+          and found.end > validity.start {
+        any each in result.windows { each.start == found.start and each.end == found.end }
+      }
+    }
+  }
+
   // A refusal is true of a day that's due.
   claim if fails Refusal.outside(each) {
     (any day: Day {
