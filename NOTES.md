@@ -5,8 +5,13 @@
   validity touches, so a first or last day whose window misses the validity altogether is refused,
   and not dropped. But then no overnight schedule could ever fit, so there is one exception: a
   window that's wholly outside the validity is left out if another window already uses its date.
-  That's the case on the morning when the last night's window ends. A window that would start on
-  the date before the validity isn't part of the schedule, even if it would run on into it.
+  That's the case on the morning when the last night's window ends.
+- **What of a window that starts on the UTC date before the validity, and runs on into it?** It's
+  refused if it's for one of the validity's own days at the aerodrome, as `SR-SS` is at Sydney from
+  0000. Otherwise it isn't part of the schedule, so the validity's first hours have no window. That
+  goes for the night before (`SS-SR` at Heathrow from 0000), for any start by the clock (`2300-SS`
+  at Singapore), and for the last daylight of a midnight sun (`SR-SS` at Tromsø from 2027-07-26
+  0000). Refusing these too would mean that no overnight notice could start at 0000.
 - **Does `SR-0800` end tomorrow when the sun rises at 0805?** That would turn a few minutes into
   nearly a day. So between a clock time and a sun term, an end that comes up to six hours before the
   start is refused. `SR to next 0800` asks for the long window.
@@ -28,7 +33,7 @@
 6. Nothing is printed for the notice until the person has been shown its windows and has said yes.
    They're the windows of the aerodrome, the validity and the schedule that were last given.
 7. The windows are in order, and none is there twice. No window that would start while the notice is
-   valid is left out.
+   valid is left out, and nor is one of the validity's own days whose window would reach into it.
 
 ## Other rules
 - A window may start at the validity's first minute, and end at its last.

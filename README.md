@@ -57,7 +57,8 @@ Proved, for every input:
 - **Their days.** Each day whose window would start on one of the validity's dates has that window,
   unless it's wholly outside the validity on a date that another window uses. So a schedule is never
   accepted by dropping a start that comes during the validity, even one whose sunrise or sunset is
-  missing.
+  missing. Nor is one accepted by dropping a window that reaches into the validity from the UTC date
+  before, if it's for one of the validity's own days at the aerodrome.
 - **Refusals.** A window that's refused as outside the validity, too long or not ending after it
   starts really is. A date that's said to lack a sunrise or a sunset has the sun down at a local
   noon, or up at a local midnight.

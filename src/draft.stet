@@ -15,12 +15,18 @@ pub type Draft { pub readonly validity: Validity, pub readonly windows: List<Win
 
 pub type Refusal = outside(Window) | bad_window(window.Problem) | no_windows
 
-// A day is due a window if that would start on a UTC date that the validity touches.
+// A day is due a window if that would start on a UTC date that the validity touches. Far enough
+// east, a day's sun rises on the UTC date before. So one of the validity's own days is also due if
+// its window starts earlier and runs into the validity.
 spec fn is_due(position: Position, validity: Validity, schedule: Schedule, day: Day) -> Bool {
   from = validity.start.floor_div(1440) * 1440
   until = validity.end.ceil_div(1440) * 1440
   window.nominal_start(position, schedule, day) returns _
-    and from <= window.nominal_start(position, schedule, day) < until
+    and window.nominal_start(position, schedule, day) < until
+    and (from <= window.nominal_start(position, schedule, day)
+      or (from <= day * 1440
+        and window.on_day(position, schedule, day) returns found
+        and found.end > validity.start))
 }
 
 spec fn is_same_date(a: Int, b: Int) -> Bool { a.floor_div(1440) == b.floor_div(1440) }
@@ -161,8 +167,8 @@ spec fn is_rising(days: [Day]) -> Bool {
   }
 }
 
-// Returns the days whose windows start on one of the validity's UTC dates. Where the sun rises or
-// sets near midnight UTC, a date can have two such windows, or none.
+// Returns the days that are due. Where the sun rises or sets near midnight UTC, a date can have two
+// windows, or none.
 fn due_days(position: Position, validity: Validity, schedule: Schedule) -> List<Day> {
   claim is_rising(result)
   claim every day in result { is_due(position, validity, schedule, day) }
@@ -176,7 +182,10 @@ fn due_days(position: Position, validity: Validity, schedule: Schedule) -> List<
   var days = List<Day>()
   for day in first_date - search_days..=last_date + search_days {
     date = utc.day_of(window.nominal_start(position, schedule, day))
-    if first_date <= date <= last_date { days.push(day) }
+    is_under_way = date < first_date <= day
+      and end_of(position, schedule, day) is some(end)
+      and end > validity.start
+    if first_date <= date <= last_date or is_under_way { days.push(day) }
   }
 
   days
@@ -223,7 +232,7 @@ fn scheduled_days(position: Position, validity: Validity, schedule: Schedule) ->
   days
 }
 
-// Returns none if the day has no valid window. That day is then kept, so that `plan` refuses it.
+// Returns none if the day has no valid window. If it's due, it's then kept for `plan` to refuse.
 fn end_of(position: Position, schedule: Schedule, day: Day) -> utc.Minute? {
   found = window.on_day(position, schedule, day) catch _ { return none }
   found.end

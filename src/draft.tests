@@ -39,6 +39,11 @@ test "a first day whose sunrise is on the UTC date before is refused, and not dr
   expect outcome(sydney, "2701100910", "2701111000", "SR-SS") == "10 1856-0910"
 }
 
+test "the day before the validity has no window, even one that would run on into it" {
+  expect outcome(london, "2701100000", "2701110900", "SS-SR") == "10 1614-0804"
+  expect outcome(samples.los_angeles, "2701100000", "2701110200", "SR-SS") == "10 1500-0103"
+}
+
 test "the last night may end on the validity's last morning" {
   expect outcome(london, "2701102200", "2701120600", "2200-0600") == "10 2200-0600, 11 2200-0600"
   expect outcome(sydney, "2701091800", "2701111000", "SR-SS") == "9 1855-0910, 10 1856-0910"
@@ -80,9 +85,9 @@ test "the day on which a window closes up is named" {
 test "a sunrise that drifts across midnight UTC is neither lost nor doubled" {
   expect outcome(dhaka, "2703210000", "2703251300", "SR-SS")
     == "21 0003-1209, 22 0002-1210, 23 0001-1210, 24 0000-1210, 24 2359-1211"
-  expect outcome(dhaka, "2710210000", "2710251300", "SR-SS")
+  expect outcome(dhaka, "2710211200", "2710251300", "SR-SS")
     == "21 2359-1126, 23 0000-1125, 24 0000-1125, 25 0001-1124"
-  expect outcome(dhaka, "2710220000", "2710222359", "SR-SS")
+  expect outcome(dhaka, "2710221200", "2710222359", "SR-SS")
     == "No window starts on 2027-10-22, the validity's only date."
 }
 
@@ -187,6 +192,10 @@ fn model(position: Position, period: Validity, daily: Schedule) -> Verdict {
   for day in dates.0 - 7..dates.1 + 7 {
     start = window.nominal_start(position, daily, day)
     if dates.0 <= start / 1440 <= dates.1 { due.push((day, start)) }
+    if dates.0 <= day and start / 1440 < dates.0 {
+      found = window.on_day(position, daily, day) catch _ { continue }
+      if found.end > period.start { return :outside(start) }
+    }
   }
 
   var kept = List<(Int, Int)>()
@@ -239,6 +248,7 @@ test "they match it where a date has two starts or none, and where the sun stops
     (dhaka, "2027-03-23", "SR-SS"),
     (dhaka, "2027-03-23", "SR-1200"),
     (dhaka, "2027-10-21", "SR-SS"),
+    (sydney, "2027-01-10", "SR-SS"),
     (london, "2027-03-10", "SR-385 to next SR-386"),
     (tromso, "2027-11-26", "SR-SS"),
     (tromso, "2027-11-26", "SS-SR"),

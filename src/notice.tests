@@ -108,15 +108,19 @@ test "any draft reads back, with each pair of times on one line" (
   days: Days,
   daily: Schedule,
 ) {
-  var end = validity.NoticeTime.of((first + days) * 1440) else return
+  end = validity.NoticeTime.of((first + days) * 1440) else return
+  var period = Validity { start: first * 1440, end }
 
-  // An overnight schedule only fits if the validity ends with one of its windows.
-  _ = draft.plan(place.position(), Validity { start: first * 1440, end }, daily) catch refusal {
-    :outside(last) = refusal else return
-    end = validity.NoticeTime.of(last.end) else return
+  // An overnight schedule only fits once the validity is widened to its first and last windows.
+  for _ in 0..2 {
+    _ = draft.plan(place.position(), period, daily) catch refusal {
+      :outside(cut) = refusal else return
+      from = validity.NoticeTime.of(min(period.start, cut.start)) else return
+      until = validity.NoticeTime.of(max(period.end, cut.end)) else return
+      period = Validity { start: from, end: until }
+    }
   }
 
-  period = Validity { start: first * 1440, end }
   accepted = draft.plan(place.position(), period, daily) catch _ { return }
   written = text(accepted)
   expect read(written, period) == accepted.windows
