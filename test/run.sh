@@ -10,3 +10,9 @@ printf '%s\n' heathrow '2027-01-10 0900' '2027-01-11 2359' SR+30-SS yes | "$PROG
 test "$code" = 1
 test ! -s out
 grep -q 'Refused. The window of 2027-01-10' err
+
+# A yes counts for nothing if the table couldn't be shown.
+code=0
+printf '%s\n' heathrow '2027-01-10 0000' '2027-01-11 2359' SR+30-SS yes | "$PROGRAM" > out 2> /dev/full || code=$?
+test ! -s out
+test "$code" = 3
