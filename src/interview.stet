@@ -1,5 +1,4 @@
 // The questions, in order: aerodrome, validity, schedule, and whether to print it.
-import io
 import ./ask { Asker, Complaint, Span, say }
 import ./catalog { Aerodrome, Catalog }
 import ./draft { Draft }
@@ -172,12 +171,13 @@ fn ask_until_approved(edit asker: Asker, place: Aerodrome, period: Validity) -> 
 
 // Shows the draft, and returns true if the person then says yes.
 fn review(edit asker: Asker, place: Aerodrome, drafted: Draft) -> Bool {
-  // When the question is asked, the draft's table is the last thing that was said.
+  // When the question is asked, the draft's table is the last thing that was said, and all of it
+  // was written.
   claim before is_approved(_) {
     last report.windows_table(tabled) returned lines
       and tabled == drafted
-      and last io.print_error(said) returned _
-      and said == lines
+      and last Stderr.write(said) returned :done
+      and said == "{lines}\n".bytes
   }
 
   claim if succeeds { last is_approved returned answer and answer == result }
