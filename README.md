@@ -23,7 +23,7 @@ Each line has the dates that share their times. A date is the UTC date on which 
 so `JAN 10 2200-0600` ends on the 11th. Years are written only if the validity has some date twice.
 
 The exit code is 0 if the text was printed, 1 if you left without it, 2 for a bad option, catalog
-or input stream, and 3 if the text couldn't be written.
+or input stream, and 3 if the table or the text couldn't be written.
 
 ## What to type
 The validity's ends are in UTC, as `2027-01-10 0600` or `2701100600`, in the years 2000 to 2099.
@@ -65,18 +65,18 @@ Proved, for every input:
 - **The text.** Read back with nothing but the validity, it gives each window once, and no other.
   src/reading.stet says how it's read. Writing it never panics.
 - **Approval.** Text is printed at most once, and only if the last answer on whether to print it was
-  `y` or `yes`, in any case. It's the text of the draft whose table was written to standard error
-  just before that question. The table's rows read as that draft's starts and ends, and the draft is
-  for the aerodrome, validity and schedule that were last given. Nothing else can write to standard
-  output but the option parser, as for `--help`, and the line editor.
+  `y` or `yes`, in any case. It's the text of the draft whose table was written to standard error,
+  with no failure, just before that question. The table's rows read as that draft's starts and ends,
+  and the draft is for the aerodrome, validity and schedule that were last given. Nothing else can
+  write to standard output but the option parser, as for `--help`, and the line editor.
 
 Where the proofs stop:
 - They take the program's formula for the sun as the truth, and look for one sunrise and one sunset
   in each local day, on either side of its noon.
 - They start from the answers as they were understood, and not as they were typed, except for the
   yes.
-- They follow the table's cells as far as the library that lines them up. Nothing checks that
-  standard error could be written, or that anyone was looking.
+- They follow the table's cells as far as the library that lines them up. Nothing checks that anyone
+  was looking, so a table that's sent to /dev/null counts as shown.
 - Apart from writing the text, they don't rule out a panic.
 
 Checked on every run: the formula never puts noon more than 17 minutes from mean time, or the

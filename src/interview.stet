@@ -1,4 +1,5 @@
 // The questions, in order: aerodrome, validity, schedule, and whether to print it.
+import system
 import ./ask { Asker, Complaint, Span, say }
 import ./catalog { Aerodrome, Catalog }
 import ./draft { Draft }
@@ -169,6 +170,9 @@ fn ask_until_approved(edit asker: Asker, place: Aerodrome, period: Validity) -> 
   }
 }
 
+// The table couldn't be written, so there's nothing to say yes to.
+pub data NotShown { reason: system.FsError }
+
 // Shows the draft, and returns true if the person then says yes.
 fn review(edit asker: Asker, place: Aerodrome, drafted: Draft) -> Bool {
   // When the question is asked, the draft's table is the last thing that was said, and all of it
@@ -185,7 +189,10 @@ fn review(edit asker: Asker, place: Aerodrome, drafted: Draft) -> Bool {
   period = drafted.validity
   say("\n{report.describe(place)}, valid {utc.format(period.start)} to {utc.format(period.end)}")
   say("Sunrise is rounded up to the minute, and sunset down.\n")
-  say(report.windows_table(drafted))
+  if Stderr.write("{report.windows_table(drafted)}\n".bytes) is :failed(reason) {
+    fail NotShown { reason }
+  }
+
   is_approved(edit asker)
 }
 

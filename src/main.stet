@@ -62,6 +62,7 @@ fn main() -> u8 {
   approved = interview.run(edit asker, aerodromes) catch e {
     return match e {
       ask.Abandoned(_) => stop(1, "stopped with no schedule printed")
+      interview.NotShown(lost) => stop(3, "can't show the table: {lost.reason}")
       io.Error(error) => stop(2, "can't read the answer: {error}")
       system.FsError(error) => stop(2, "can't use the terminal: {error}")
     }
