@@ -8,6 +8,7 @@ fn with_tool(scene: fn()) {
     autostart: false,
     files: [
       ("strips.csv", "code,name,latitude,longitude\nXX01,Equator Strip,0,0\n"),
+      ("numbered.csv", "code,name,latitude,longitude\nA,Farm,0,0\nB,Farm,1,1\n02,Glacier,60,9\n"),
       ("bad.csv", "code,name,latitude,longitude\nXX01,Nowhere,91,0\n"),
     ],
     scene,
@@ -107,6 +108,12 @@ test "another catalog replaces the built-in one" with scenarios {
     bad = answer("", "--catalog bad.csv")
     expect bad.exit_code == 2 and bad.stderr.contains("a latitude is from -90 to 90")
     expect answer("", "--catalog missing.csv").exit_code == 2
+  })
+}
+
+test "a code that's all digits isn't taken for a number in the list" with scenarios {
+  with_tool(() => {
+    expect answer("farm; 02", "--catalog numbered.csv").stderr.contains("02 Glacier (60.00N 9.00E)")
   })
 }
 
