@@ -48,5 +48,6 @@
   validity in which no window starts is refused.
 - A refusal names the earliest date at fault. All dates are UTC.
 - An aerodrome is picked at once by its whole code, or if it's the only match and has the typed text
-  unbroken. Otherwise up to nine matches are listed, to be picked by number.
+  unbroken. Otherwise up to nine matches are listed, to be picked by number. A number that's in
+  the list comes before a code that's written the same, so `2` is the second match, but `02` isn't.
 - A catalog is refused whole if it's empty, repeats a code, or has a bad position, code or name.

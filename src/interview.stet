@@ -99,8 +99,8 @@ fn ask_aerodrome(edit asker: Asker, aerodromes: Catalog) -> Aerodrome {
 
 fn search(aerodromes: Catalog, listed: [Aerodrome], typed: Str) -> Search {
   if typed.is_empty() { fail Complaint { message: "Type part of a code or a name." } }
-  if typed.parse_digits(10) is some(number) and 1 <= number <= listed.size {
-    return :chosen(listed[number - 1])
+  for index, aerodrome in listed {
+    if typed == "{index + 1}" { return :chosen(aerodrome) }
   }
 
   if aerodromes.identify(typed) is some(aerodrome) { return :chosen(aerodrome) }
