@@ -41,7 +41,8 @@ test "an end six hours before the start is the next day's" {
 
 test "a window is shorter than a day" {
   expect shown(london, "0000-2359") == "2027-01-10 0000 to 2027-01-10 2359"
-  expect shown(london, each("SR-500-SS+500", "SR to next 0805")) fails :too_long(_, _)
+  line = each("SR-500-SS+500", "SR to next 0805", "0800 to next 0800")
+  expect shown(london, line) fails :too_long(_, _)
 }
 
 test "a missing sunrise or sunset is refused, but only if the schedule needs it" {
