@@ -107,6 +107,11 @@ pub fn on_day(position: Position, schedule: Schedule, day: Day) -> Window {
 
   claim if fails problem { problem.is_real(schedule, position, day) }
 
+  // With a clock time at either end, NEXT always gives an end that's after the start.
+  claim if fails Problem.not_after_start(_, _) {
+    not schedule.says_next or (schedule.start is :sun(_, _) and schedule.end is :sun(_, _))
+  }
+
   // From a clock time, it doesn't run past another day's event, or stretch one that has closed up.
   claim if succeeds and schedule.start is :clock(_) and schedule.end is :sun(event, offset) {
     every other: Day {
