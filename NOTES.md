@@ -42,7 +42,7 @@
 - A window is shorter than 24 hours, since two clock times can't say more. A whole day is
   `0000-2359`, and 2400 isn't a time.
 - `SR-SS` is one local day's, and `SS-SR` ends the next morning. From SR to SR, or SS to SS, both
-  are the same day's unless the end has `next`.
+  are the same day's unless the end has `next`. It changes nothing between SR and SS.
 - Offsets are added after the rounding.
 - Where sunrise or sunset drifts across midnight UTC, a date can have two windows or none. A
   validity in which no window starts is refused.

@@ -63,7 +63,11 @@ spec fn end_comes_after(schedule: Schedule, start: Int) -> Int {
 spec fn is_paired(schedule: Schedule, position: Position, day: Int, start: Int, end: Int) -> Bool {
   after = end_comes_after(schedule, start)
   match (schedule.start, schedule.end) {
-    (:clock(_), :clock(_)) => start <= end < start + 1440
+    (:clock(_), :clock(_)) => if schedule.says_next {
+      start < end <= start + 1440
+    } else {
+      start <= end < start + 1440
+    }
     (:sun(_, _), :clock(_)) => after < end <= after + 1440
     (:clock(_), :sun(_, _)) => after < end
     (:sun(:sunrise, _), :sun(:sunset, _)) => is_on_day(schedule.end, position, day, end)
@@ -128,7 +132,11 @@ pub fn on_day(position: Position, schedule: Schedule, day: Day) -> Window {
 
   leeway = if schedule.says_next { 0 } else { leeway_minutes }
   end = match (schedule.start, schedule.end) {
-    (:clock(from), :clock(to)) => if from == to { start } else { utc.next_at(to, start) }
+    (:clock(from), :clock(to)) => if from == to and not schedule.says_next {
+      start
+    } else {
+      utc.next_at(to, start)
+    }
     (:sun(_, _), :clock(to)) => utc.next_at(to, start - leeway)
     (:clock(_), :sun(event, offset)) =>
       time_of(position, event, first_day_after(position, event, offset, start - leeway)) + offset
