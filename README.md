@@ -53,15 +53,15 @@ Proved, for every input:
   plus its offset, so none is trimmed, split at midnight or guessed. Sunrise is a minute when the
   sun is up and wasn't a minute before, and sunset the reverse. `SR-SS` takes both from one local
   day, and `SS-SR` ends on the next. Between a clock time and the sun, a window ends at the first
-  chance, and one that has closed up isn't stretched into the next day.
+  chance, and one that has closed up by under six hours isn't stretched into the next day.
 - **Their days.** Each day whose window would start on one of the validity's dates has that window,
   unless it's wholly outside the validity on a date that another window uses. So a schedule is never
   accepted by dropping a start that comes during the validity, even one whose sunrise or sunset is
   missing. Nor is one accepted by dropping a window that reaches into the validity from the UTC date
   before, if it's for one of the validity's own days at the aerodrome.
 - **Refusals.** A window that's refused as outside the validity, too long or not ending after it
-  starts really is. A date that's said to lack a sunrise or a sunset has the sun down at a local
-  noon, or up at a local midnight.
+  starts really is. A sunrise or a sunset that's said to be missing is one that a due day's window
+  needs, and on the date that's named the sun is down at a local noon, or up at a local midnight.
 - **The text.** Read back with nothing but the validity, it gives each window once, and no other.
   src/reading.stet says how it's read. Writing it never panics.
 - **Approval.** Text is printed at most once, and only if the last answer on whether to print it was

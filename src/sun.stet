@@ -69,12 +69,10 @@ spec fn is_polar(position: Position, event: Event, day: Int, minute: Minute, why
   }
 }
 
-// The noon or the midnight that shows the event to be missing is on this UTC date.
-pub spec fn is_lacking(position: Position, event: Event, date: Int, why: Polar) -> Bool {
-  any day: Day {
-    any minute: Minute {
-      minute.floor_div(1440) == date and is_polar(position, event, day, minute, why)
-    }
+// The local day lacks its event, and the noon or the midnight that shows it is on this UTC date.
+pub spec fn is_lacking(position: Position, event: Event, day: Int, date: Int, why: Polar) -> Bool {
+  any minute: Minute {
+    minute.floor_div(1440) == date and is_polar(position, event, day, minute, why)
   }
 }
 

@@ -58,8 +58,33 @@ spec fn end_comes_after(schedule: Schedule, start: Int) -> Int {
   if schedule.says_next { start } else { start - 360 }
 }
 
-// The end is the one that goes with `start`, and not another day's. From a clock time to the sun,
-// `on_day` has a further claim that no earlier one is passed over.
+// From `start`, the event of the local solar day `last` is the one that ends the window of `day`.
+spec fn is_end_day(
+  schedule: Schedule,
+  position: Position,
+  day: Int,
+  start: Int,
+  last: Day,
+) -> Bool {
+  match (schedule.start, schedule.end) {
+    (_, :clock(_)) => false
+    (:clock(_), :sun(event, offset)) => {
+      after = end_comes_after(schedule, start)
+      sun.occurrence(position, event, last) returns _
+        and sun.occurrence(position, event, last).minute + offset > after
+        and every earlier: Day {
+          if earlier < last and sun.occurrence(position, event, earlier) returns passed {
+            passed.minute + offset <= after
+          }
+        }
+    }
+    (:sun(:sunrise, _), :sun(:sunset, _)) => last == day
+    (:sun(:sunset, _), :sun(:sunrise, _)) => last == day + 1
+    else => last == if schedule.says_next { day + 1 } else { day }
+  }
+}
+
+// The end is the one that goes with `start`, and not another day's.
 spec fn is_paired(schedule: Schedule, position: Position, day: Int, start: Int, end: Int) -> Bool {
   after = end_comes_after(schedule, start)
   match (schedule.start, schedule.end) {
@@ -69,10 +94,10 @@ spec fn is_paired(schedule: Schedule, position: Position, day: Int, start: Int, 
       start <= end < start + 1440
     }
     (:sun(_, _), :clock(_)) => after < end <= after + 1440
-    (:clock(_), :sun(_, _)) => after < end
-    (:sun(:sunrise, _), :sun(:sunset, _)) => is_on_day(schedule.end, position, day, end)
-    (:sun(:sunset, _), :sun(:sunrise, _)) => is_on_day(schedule.end, position, day + 1, end)
-    else => is_on_day(schedule.end, position, if schedule.says_next { day + 1 } else { day }, end)
+    (_, :sun(_, _)) => (schedule.start is :sun(_, _) or after < end) and any last: Day {
+      is_end_day(schedule, position, day, start, last)
+        and is_on_day(schedule.end, position, last, end)
+    }
   }
 }
 
@@ -93,8 +118,12 @@ spec fn needs(term: Term, event: sun.Event) -> Bool { term is :sun(used, _) and 
 // What the problem says of the schedule on `day` is true.
 pub spec fn Problem.is_real(self, schedule: Schedule, position: Position, day: Int) -> Bool {
   match self {
-    :no_event(date, event, why) => (needs(schedule.start, event) or needs(schedule.end, event))
-      and sun.is_lacking(position, event, date, why)
+    :no_event(date, event, why) => (needs(schedule.start, event)
+        and sun.is_lacking(position, event, day, date, why))
+      or (needs(schedule.end, event) and any last: Day {
+        is_end_day(schedule, position, day, nominal_start(position, schedule, day), last)
+          and sun.is_lacking(position, event, last, date, why)
+      })
     :not_after_start(start, end) => asks_for(schedule, position, day, start, end) and end <= start
     :too_long(start, end) => asks_for(schedule, position, day, start, end) and end >= start + 1440
   }
@@ -162,7 +191,7 @@ pub fn nominal_start(position: Position, schedule: Schedule, day: Day) -> Minute
 
 fn time_of(position: Position, event: sun.Event, day: Day) -> Minute {
   claim if fails Problem.no_event(date, lacking, why) {
-    lacking == event and sun.is_lacking(position, event, date, why)
+    lacking == event and sun.is_lacking(position, event, day, date, why)
   }
 
   Occurrence { minute, missing } = sun.occurrence(position, event, day)
