@@ -31,7 +31,8 @@ spec fn is_last_period(period: Validity) -> Bool {
 spec fn is_agreed(drafted: Draft, place: Aerodrome, period: Validity) -> Bool {
   last ask_schedule returned some(daily)
     and last draft.plan(position, during, asked_for) returned planned
-    and identical(position, place.position())
+    and identical(position.latitude, place.latitude)
+    and identical(position.longitude, place.longitude)
     and during == period
     and asked_for == daily
     and planned == drafted
