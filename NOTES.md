@@ -14,7 +14,10 @@
   0000). Refusing these too would mean that no overnight notice could start at 0000.
 - **Does `SR-0800` end tomorrow when the sun rises at 0805?** That would turn a few minutes into
   nearly a day. So between a clock time and a sun term, an end that comes up to six hours before the
-  start is refused. `SR to next 0800` asks for the long window.
+  start is refused. `SR to next 0800` asks for the long window. An end that's any earlier is the
+  next day's even without `next`, so `2200-SS` at Heathrow in mid-December is nearly 18 hours.
+- **Should `next` mean anything between SR and SS?** It's ignored there. So `SR+300 to next SS-300`
+  is refused on a winter day when it has closed up, and doesn't run on to the next day.
 - **Is a polar day refused even for `0800-1600`?** No. A day is refused only if it lacks an event
   that the schedule uses, since nothing else would be a guess.
 - **May two windows overlap?** The spec doesn't forbid it, so they're accepted and shown as they
@@ -42,10 +45,12 @@
 - A window is shorter than 24 hours, since two clock times can't say more. A whole day is
   `0000-2359`, and 2400 isn't a time.
 - `SR-SS` is one local day's, and `SS-SR` ends the next morning. From SR to SR, or SS to SS, both
-  are the same day's unless the end has `next`. It changes nothing between SR and SS.
+  are the same day's unless the end has `next`.
 - Offsets are added after the rounding.
 - Where sunrise or sunset drifts across midnight UTC, a date can have two windows or none. A
   validity in which no window starts is refused.
+- A sunrise is only looked for before local noon, and a sunset after it. At a pole, the year's one
+  sunrise can come at any hour, so its day may be refused as having none.
 - A refusal names the earliest date at fault. All dates are UTC.
 - An aerodrome is picked at once by its whole code, or if it's the only match and has the typed text
   unbroken. Otherwise up to nine matches are listed, to be picked by number. A number that's in

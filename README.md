@@ -60,8 +60,9 @@ Proved, for every input:
   missing. Nor is one accepted by dropping a window that reaches into the validity from the UTC date
   before, if it's for one of the validity's own days at the aerodrome.
 - **Refusals.** A window that's refused as outside the validity, too long or not ending after it
-  starts really is. A sunrise or a sunset that's said to be missing is one that a due day's window
-  needs, and on the date that's named the sun is down at a local noon, or up at a local midnight.
+  starts really is. A sunrise or a sunset that's said to be missing is one that a window on those
+  days needs, and on the date that's named the sun is down at a local noon, or up at a local
+  midnight.
 - **The text.** Read back with nothing but the validity, it gives each window once, and no other.
   src/reading.stet says how it's read. Writing it never panics.
 - **Approval.** Text is printed at most once, and only if the last answer on whether to print it was

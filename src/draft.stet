@@ -83,7 +83,7 @@ pub fn plan(position: Position, validity: Validity, schedule: Schedule) -> Draft
     }
   }
 
-  // Nor is a window that reaches into the validity, if it's for one of the validity's own days.
+  // A window for one of the validity's own days is never left out if it reaches into the validity.
   claim if succeeds {
     every day in validity.start.floor_div(1440)..validity.end.ceil_div(1440) {
       if window.on_day(position, schedule, day) returns found
