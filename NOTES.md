@@ -1,30 +1,11 @@
 # Notes
 
 ## Open questions
-- **Which days get a window?** The spec doesn't say. A window starts on every UTC date that the
-  validity touches, so a first or last day whose window misses the validity altogether is refused,
-  and not dropped. But then no overnight schedule could ever fit, so there is one exception: a
-  window that's wholly outside the validity is left out if another window already uses its date.
-  That's the case on the morning when the last night's window ends.
-- **What of a window that starts on the UTC date before the validity, and runs on into it?** It's
-  refused if it's for one of the validity's own days at the aerodrome, as `SR-SS` is at Sydney from
-  0000. Otherwise it isn't part of the schedule, so the validity's first hours have no window. That
-  goes for the night before (`SS-SR` at Heathrow from 0000), for any start by the clock (`2300-SS`
-  at Singapore), and for the last daylight of a midnight sun (`SR-SS` at Tromsø from 2027-07-26
-  0000). Refusing these too would mean that no overnight notice could start at 0000.
-- **Does `SR-0800` end tomorrow when the sun rises at 0805?** That would turn a few minutes into
-  nearly a day. So between a clock time and a sun term, an end that comes up to six hours before the
-  start is refused. `SR to next 0800` asks for the long window. An end that's any earlier is the
-  next day's even without `next`, so `2200-SS` at Heathrow in mid-December is nearly 18 hours.
-- **Should `next` mean anything between SR and SS?** It's ignored there. So `SR+300 to next SS-300`
-  is refused on a winter day when it has closed up, and doesn't run on to the next day.
-- **Is a polar day refused even for `0800-1600`?** No. A day is refused only if it lacks an event
-  that the schedule uses, since nothing else would be a guess.
+- **What of the last daylight of a midnight sun?** `SR-SS` at Tromsø from 2027-07-26 0000 has no
+  window for that day, and isn't refused.
 - **May two windows overlap?** The spec doesn't forbid it, so they're accepted and shown as they
   are. It takes a window of nearly a day: at Heathrow, `SR to next 0725` runs from 0726 on
   2027-02-10 to 0725 on the 11th, and the next window starts at 0724.
-- **Should the printed text keep SR and SS?** It has clock times, since the spec groups "days whose
-  times agree".
 
 ## Rules that must always hold
 1. No part of any window is outside the notice's validity. A schedule that would put one there is
@@ -39,6 +20,14 @@
    valid is left out, and nor is one of the validity's own days whose window would reach into it.
 
 ## Other rules
+- A window starts on every UTC date that the validity touches, so a first or last day whose window
+  misses the validity altogether is refused, and not dropped. There's one exception, so that an
+  overnight schedule can fit: a window that's wholly outside the validity is left out if another
+  window already uses its date, as on the morning when the last night's window ends.
+- A window that starts on the UTC date before the validity, and runs on into it, is refused if it's
+  for one of the validity's own days at the aerodrome, as `SR-SS` is at Sydney from 0000. The night
+  before (`SS-SR` at Heathrow from 0000) and a start by the clock on the date before (`2300-SS` at
+  Singapore) aren't part of the schedule, so the validity's first hours then have no window.
 - A window may start at the validity's first minute, and end at its last.
 - A validity that ends at 0000 doesn't touch the date that begins then. A window that ends at 0000
   does use that date, as the table shows, so a later window there that's wholly outside is left out.
@@ -46,6 +35,14 @@
   `0000-2359`, and 2400 isn't a time.
 - `SR-SS` is one local day's, and `SS-SR` ends the next morning. From SR to SR, or SS to SS, both
   are the same day's unless the end has `next`.
+- `next` is ignored between SR and SS. So `SR+300 to next SS-300` is refused on a winter day when it
+  has closed up, and doesn't run on to the next day.
+- Between a clock time and a sun term, an end that comes less than six hours before the start is
+  refused, as `SR-0800` is when the sun rises at 0805. `SR to next 0800` asks for the long window.
+  An end that's any earlier is the next day's even without `next`, so `2200-SS` at Heathrow in
+  mid-December is nearly 18 hours.
+- A polar day is refused only if it lacks an event that the schedule uses, so `0800-1600` is allowed.
+- The printed text has clock times, and never SR or SS.
 - Offsets are added after the rounding.
 - Where sunrise or sunset drifts across midnight UTC, a date can have two windows or none. A
   validity in which no window starts is refused.
