@@ -20,7 +20,7 @@ pub table Polar | description: Str {
 }
 
 // If the event doesn't happen, `missing` says why, and `minute` is the noon or midnight at which
-// the sun comes closest. That only tells which day lacks the event, and is never a window's time.
+// the sun comes closest. That only tells about when it would be, and is never a window's time.
 pub data Occurrence { minute: Minute, missing: Polar? = none }
 
 // Refraction and the sun's radius put its center 50 minutes of arc below the horizon at sunrise.

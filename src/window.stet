@@ -134,6 +134,7 @@ pub spec fn Problem.is_real(self, schedule: Schedule, position: Position, day: I
 pub fn on_day(position: Position, schedule: Schedule, day: Day) -> Window {
   claim if succeeds { result.is_for(schedule, position, day) }
   claim if succeeds { result.start == nominal_start(position, schedule, day) }
+  claim if succeeds { result.end == nominal_end(position, schedule, day) }
   claim if succeeds and schedule.start is :sun(event, _) {
     sun.occurrence(position, event, day).missing is none
   }
@@ -154,27 +155,8 @@ pub fn on_day(position: Position, schedule: Schedule, day: Day) -> Window {
     }
   }
 
-  start = match schedule.start {
-    :clock(clock) => utc.midnight(day) + clock
-    :sun(event, offset) => time_of(position, event, day) + offset
-  }
-
-  leeway = if schedule.says_next { 0 } else { leeway_minutes }
-  end = match (schedule.start, schedule.end) {
-    (:clock(from), :clock(to)) => if from == to and not schedule.says_next {
-      start
-    } else {
-      utc.next_at(to, start)
-    }
-    (:sun(_, _), :clock(to)) => utc.next_at(to, start - leeway)
-    (:clock(_), :sun(event, offset)) =>
-      time_of(position, event, first_day_after(position, event, offset, start - leeway)) + offset
-    (:sun(from, _), :sun(event, offset)) => {
-      is_overnight = if from == event { schedule.says_next } else { from is :sunset }
-      time_of(position, event, if is_overnight { day + 1 } else { day }) + offset
-    }
-  }
-
+  start = time_of(position, schedule.start, day)
+  end = time_of(position, schedule.end, end_day(position, schedule, day, start))
   prove asks_for(schedule, position, day, start, end)
   Window(start, end)
 }
@@ -183,24 +165,78 @@ pub fn on_day(position: Position, schedule: Schedule, day: Day) -> Window {
 pub fn nominal_start(position: Position, schedule: Schedule, day: Day) -> Minute {
   claim is_on_day(schedule.start, position, day, result)
 
-  match schedule.start {
+  nominal_time(position, schedule.start, day)
+}
+
+// Returns where `on_day` ends its window, or where it would if the window can't be made.
+pub fn nominal_end(position: Position, schedule: Schedule, day: Day) -> Minute {
+  claim is_paired(schedule, position, day, nominal_start(position, schedule, day), result)
+  claim if schedule.end is :clock(clock) { result.floor_mod(1440) == clock }
+  claim if schedule.end is :sun(event, offset) {
+    any last: Day {
+      is_end_day(schedule, position, day, nominal_start(position, schedule, day), last)
+        and sun.occurrence(position, event, last) returns _
+        and result == sun.occurrence(position, event, last).minute + offset
+    }
+  }
+
+  start = nominal_start(position, schedule, day)
+  nominal_time(position, schedule.end, end_day(position, schedule, day, start))
+}
+
+// Returns the day whose clock time, sunrise or sunset ends the window of `day`.
+fn end_day(position: Position, schedule: Schedule, day: Day, start: Minute) -> Day {
+  claim if schedule.end is :sun(_, _) { is_end_day(schedule, position, day, start, result) }
+
+  leeway = if schedule.says_next { 0 } else { leeway_minutes }
+  match (schedule.start, schedule.end) {
+    (:clock(from), :clock(to)) => if from == to and not schedule.says_next {
+      day
+    } else {
+      utc.day_of(utc.next_at(to, start))
+    }
+    (:sun(_, _), :clock(to)) => utc.day_of(utc.next_at(to, start - leeway))
+    (:clock(_), :sun(event, offset)) => first_day_after(position, event, offset, start - leeway)
+    (:sun(from, _), :sun(event, _)) => {
+      is_overnight = if from == event { schedule.says_next } else { from is :sunset }
+      if is_overnight { day + 1 } else { day }
+    }
+  }
+}
+
+fn time_of(position: Position, term: Term, day: Day) -> Minute {
+  claim if fails Problem.no_event(date, lacking, why) {
+    needs(term, lacking) and sun.is_lacking(position, lacking, day, date, why)
+  }
+
+  match term {
+    :clock(clock) => utc.midnight(day) + clock
+    :sun(event, offset) => {
+      Occurrence { minute, missing } = sun.occurrence(position, event, day)
+      if missing is some(why) { fail Problem.no_event(utc.day_of(minute), event, why) }
+      minute + offset
+    }
+  }
+}
+
+// Like `time_of`, but a missing event counts as the noon or midnight when the sun comes closest.
+fn nominal_time(position: Position, term: Term, day: Day) -> Minute {
+  claim is_on_day(term, position, day, result)
+  claim if term is :sun(event, offset) {
+    sun.occurrence(position, event, day) returns _
+      and result == sun.occurrence(position, event, day).minute + offset
+  }
+
+  match term {
     :clock(clock) => utc.midnight(day) + clock
     :sun(event, offset) => sun.occurrence(position, event, day).minute + offset
   }
 }
 
-fn time_of(position: Position, event: sun.Event, day: Day) -> Minute {
-  claim if fails Problem.no_event(date, lacking, why) {
-    lacking == event and sun.is_lacking(position, event, day, date, why)
-  }
-
-  Occurrence { minute, missing } = sun.occurrence(position, event, day)
-  if missing is some(why) { fail Problem.no_event(utc.day_of(minute), event, why) }
-  minute
-}
-
 // Returns the first solar day whose event, with its offset, comes after `after`.
 fn first_day_after(position: Position, event: sun.Event, offset: Offset, after: Minute) -> Day {
+  claim sun.occurrence(position, event, result) returns _
+    and sun.occurrence(position, event, result).minute + offset > after
   claim every earlier: Day {
     if earlier < result and sun.occurrence(position, event, earlier) returns found {
       found.minute + offset <= after

@@ -52,6 +52,18 @@ test "a missing sunrise or sunset is refused, but only if the schedule needs it"
   expect shown(tromso, "0800-1600") == "2027-01-10 0800 to 2027-01-10 1600"
 }
 
+fn would_end(position: Position, line: Str, date: Str) -> Text {
+  utc.format(nominal_end(position, schedule.parse(line), day(date)))
+}
+
+// At Tromsø, noon is at 1051 on 10 January, and midnight at 2246 on 21 June.
+test "a window that can't be made still has a time when it would end" {
+  expect would_end(london, "SR to next 0805", "2027-01-10") == "2027-01-11 0805"
+  expect would_end(tromso, "SR-1200", "2027-01-10") == "2027-01-10 1200"
+  expect would_end(tromso, "SR-SS+30", "2027-01-10") == "2027-01-10 1121"
+  expect would_end(tromso, "SR-SS", "2027-06-21") == "2027-06-21 2246"
+}
+
 fn is_at(term: Term, position: Position, minute: Minute) -> Bool {
   match term {
     :clock(clock) => minute % 1440 == clock
