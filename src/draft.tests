@@ -1,3 +1,4 @@
+import ./catalog
 import ./samples { NoticeDay, between, dhaka, london, sydney, tromso }
 import ./utc { ClockTime }
 
@@ -7,6 +8,11 @@ fn outcome(position: Position, from: Str, until: Str, line: Str) -> Text {
   typed = schedule.parse(line)
   drafted = plan(position, period, typed) catch refusal { return refusal.message(period) }
   drafted.windows.map(each => "{utc.date(each.day()).day} {each.clock_range()}").join(", ")
+}
+
+fn aerodrome(code: Str) -> Position {
+  found = catalog.parse(catalog.built_in).identify(code) else panic("it's in the catalog")
+  found.position()
 }
 
 test "windows may touch both ends of the validity" {
@@ -39,9 +45,35 @@ test "a first day whose sunrise is on the UTC date before is refused, and not dr
   expect outcome(sydney, "2701100910", "2701111000", "SR-SS") == "10 1856-0910"
 }
 
+// 26 July is the last day of the midnight sun. It has no sunrise, and its sunset is at 2220.
+test "a first day with no sunrise is refused, unless its window would already have ended" {
+  expect outcome(aerodrome("ENTC"), each("2707260000", "2707262219"), "2707282200", "SR-SS")
+    == "There's no sunrise on 2027-07-25: the sun stays up."
+  expect outcome(aerodrome("ENTC"), "2707262220", "2707282200", "SR-SS")
+    == "26 2323-2204, 27 2339-2151"
+}
+
+test "a first day whose window would be too long is refused" {
+  expect outcome(aerodrome("YSSY"), "2707120000", "2707132059", "SR to next SR")
+    == "The window of 2027-07-11 would last 24 hours or more: it would run from 2027-07-11 2100 "
+      + "to 2027-07-12 2100."
+  expect outcome(aerodrome("YSSY"), "2707122100", "2707132059", "SR to next SR") == "12 2100-2059"
+}
+
+test "any other fault is named before a first day whose window can't be made" {
+  expect outcome(aerodrome("ENTC"), "2706100000", "2706122359", "SR-SS")
+    == "There's no sunrise on 2027-06-10: the sun stays up."
+  expect outcome(aerodrome("ENTC"), "2707260000", "2707282100", "SR-SS")
+    == "The window of 2027-07-27, 2339-2151, ends after the validity does, at 2027-07-28 2100."
+  expect outcome(aerodrome("VGHS"), "2710220000", "2710222359", "SR to next SR")
+    == "No window starts on 2027-10-22, the validity's only date."
+}
+
 test "the day before the validity has no window, even one that would run on into it" {
   expect outcome(london, "2701100000", "2701110900", "SS-SR") == "10 1614-0804"
   expect outcome(samples.los_angeles, "2701100000", "2701110200", "SR-SS") == "10 1500-0103"
+  expect outcome(aerodrome("WSSS"), "2701100000", "2701121200", "2300-SS")
+    == "10 2300-1113, 11 2300-1113"
 }
 
 test "the last night may end on the validity's last morning" {
