@@ -83,13 +83,15 @@ pub fn plan(position: Position, validity: Validity, schedule: Schedule) -> Draft
     }
   }
 
-  // A window for one of the validity's own days is never left out if it reaches into the validity.
+  // None of the validity's own days loses a window that would reach into the validity, whether or
+  // not that window can be made.
   claim if succeeds {
     every day in validity.start.floor_div(1440)..validity.end.ceil_div(1440) {
-      if window.on_day(position, schedule, day) returns found
-          and found.start < validity.end
-          and found.end > validity.start {
-        any each in result.windows { each.start == found.start and each.end == found.end }
+      if window.nominal_start(position, schedule, day) returns start
+          and window.nominal_end(position, schedule, day) returns end
+          and start < validity.end
+          and end > validity.start {
+        any each in result.windows { each.start == start and each.end == end }
       }
     }
   }

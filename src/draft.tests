@@ -220,12 +220,19 @@ fn date_named(problem: window.Problem) -> Day {
 // week more on each side, and may leave out any window, and not just the first or the last.
 fn model(position: Position, period: Validity, daily: Schedule) -> Verdict {
   dates = (period.start / 1440, (period.end - 1) / 1440)
-  var due = List<(Day, Int)>()
+  var due = List<(Day, Int)>(), lost = List<Day>()
   for day in dates.0 - 7..dates.1 + 7 {
     start = window.nominal_start(position, daily, day)
     if dates.0 <= start / 1440 <= dates.1 { due.push((day, start)) }
     if dates.0 <= day and start / 1440 < dates.0 {
-      found = window.on_day(position, daily, day) catch _ { continue }
+      found = window.on_day(position, daily, day) catch problem {
+        if window.nominal_end(position, daily, day) > period.start {
+          lost.push(date_named(problem))
+        }
+
+        continue
+      }
+
       if found.end > period.start { return :outside(start) }
     }
   }
@@ -243,7 +250,8 @@ fn model(position: Position, period: Validity, daily: Schedule) -> Verdict {
     kept.push((start, found.end))
   }
 
-  if kept.is_empty() { :no_windows } else { :accepted(kept) }
+  if kept.is_empty() { return :no_windows }
+  if lost.min() is some(date) { :bad_window(date) } else { :accepted(kept) }
 }
 
 // Tries every validity that begins and ends in these three dates at a midnight, a noon, or an end
@@ -252,8 +260,7 @@ fn expect_edges_match_model(position: Position, first: Day, daily: Schedule) {
   var edges = List.filled_by(7, half => first * 1440 + half * 720)
   for day in first - 3..first + 6 {
     edges.push(window.nominal_start(position, daily, day))
-    found = window.on_day(position, daily, day) catch _ { continue }
-    edges.push(found.end)
+    edges.push(window.nominal_end(position, daily, day))
   }
 
   times = Set.of(edges.flat_map(edge => [edge - 1, edge, edge + 1]))
@@ -288,6 +295,10 @@ test "they match it where a date has two starts or none, and where the sun stops
     (tromso, "2027-05-16", "SS-SR"),
     (tromso, "2027-05-16", "SR-SS"),
     (tromso, "2027-07-24", "1200-SS"),
+    (tromso, "2027-07-25", "SR-SS"),
+    (tromso, "2027-07-25", "SR-1200"),
+    (tromso, "2027-01-13", "SR-700-SS"),
+    (sydney, "2027-07-11", "SR to next SR"),
   )
   expect_edges_match_model(position, samples.day(first), schedule.parse(line))
 }
