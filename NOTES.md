@@ -1,8 +1,10 @@
 # Notes
 
 ## Open questions
-- **What of the last daylight of a midnight sun?** `SR-SS` at Tromsø from 2027-07-26 0000 has no
-  window for that day, and isn't refused.
+- **When would a first day's window have ended, if it ends at a sunrise or a sunset that's missing?**
+  It's taken as the local noon or midnight when the sun comes closest to the horizon, plus the
+  offset. That only decides whether the day is refused or passed over, and is never shown. The
+  alternative is to refuse such a day however late the validity starts.
 - **May two windows overlap?** The spec doesn't forbid it, so they're accepted and shown as they
   are. It takes a window of nearly a day: at Heathrow, `SR to next 0725` runs from 0726 on
   2027-02-10 to 0725 on the 11th, and the next window starts at 0724.
@@ -17,7 +19,8 @@
 6. Nothing is printed for the notice until the person has been shown its windows and has said yes.
    They're the windows of the aerodrome, the validity and the schedule that were last given.
 7. The windows are in order, and none is there twice. No window that would start while the notice is
-   valid is left out, and nor is one of the validity's own days whose window would reach into it.
+   valid is left out, and nor is one of the validity's own days whose window would reach into it,
+   whether or not that window can be made. The schedule is refused instead.
 
 ## Other rules
 - A window starts on every UTC date that the validity touches, so a first or last day whose window
@@ -28,6 +31,9 @@
   for one of the validity's own days at the aerodrome, as `SR-SS` is at Sydney from 0000. The night
   before (`SS-SR` at Heathrow from 0000) and a start by the clock on the date before (`2300-SS` at
   Singapore) aren't part of the schedule, so the validity's first hours then have no window.
+- One of the validity's own days that would start on the UTC date before is also refused if its
+  window lacks a sunrise or a sunset, or would last 24 hours or more, as `SR-SS` is at Tromsø from
+  2027-07-26 0000. It's passed over only if its window would have ended by the validity's start.
 - A window may start at the validity's first minute, and end at its last.
 - A validity that ends at 0000 doesn't touch the date that begins then. A window that ends at 0000
   does use that date, as the table shows, so a later window there that's wholly outside is left out.
@@ -48,7 +54,9 @@
   validity in which no window starts is refused.
 - A sunrise is only looked for before local noon, and a sunset after it. At a pole, the year's one
   sunrise can come at any hour, so its day may be refused as having none.
-- A refusal names the earliest date at fault. All dates are UTC.
+- A refusal names the earliest date at fault. All dates are UTC, and may be before the validity. The
+  exception is a window from the date before that can't be made: it's named only if nothing else is
+  wrong, and that includes a validity in which no window starts.
 - An aerodrome is picked at once by its whole code, or if it's the only match and has the typed text
   unbroken. Otherwise up to nine matches are listed, to be picked by number. A number that's in
   the list comes before a code that's written the same, so `2` is the second match, but `02` isn't.

@@ -57,8 +57,9 @@ Proved, for every input:
 - **Their days.** Each day whose window would start on one of the validity's dates has that window,
   unless it's wholly outside the validity on a date that another window uses. So a schedule is never
   accepted by dropping a start that comes during the validity, even one whose sunrise or sunset is
-  missing. Nor is one accepted by dropping a window that reaches into the validity from the UTC date
-  before, if it's for one of the validity's own days at the aerodrome.
+  missing. Nor is one accepted by dropping a window that would reach into the validity from the UTC
+  date before, if it's for one of the validity's own days at the aerodrome. That holds even if the
+  window lacks its sunrise or sunset, or would last 24 hours or more.
 - **Refusals.** A window that's refused as outside the validity, too long or not ending after it
   starts really is. A sunrise or a sunset that's said to be missing is one that a window on those
   days needs, and on the date that's named the sun is down at a local noon, or up at a local
@@ -73,7 +74,8 @@ Proved, for every input:
 
 Where the proofs stop:
 - They take the program's formula for the sun as the truth, and look for one sunrise and one sunset
-  in each local day, on either side of its noon.
+  in each local day, on either side of its noon. To say where a window would be, they put a missing
+  one at the noon or midnight when the sun comes closest to the horizon.
 - They start from the answers as they were understood, and not as they were typed, except for the
   yes.
 - They follow the table's cells as far as the library that lines them up. Nothing checks that anyone
@@ -85,8 +87,8 @@ program stops before it shows a table. A test tries that on every day from 2000 
 
 Only tested:
 - The formula for the sun, against a second one at all latitudes, and that SR to SS has no darkness.
-- That a first or last window which may be left out is left out, and not refused, and that a refusal
-  names the earliest date at fault. Both are compared with a model, at each edge of a window.
+- That a first or last window which may be left out is left out, and not refused, and which fault is
+  named when there are several. Both are compared with a model, at each edge of a window.
 - That days whose times agree share a line.
 - Reading what's typed, the catalog and its search, and that the line editor stays off standard
   output.

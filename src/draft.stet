@@ -29,9 +29,20 @@ spec fn is_due(position: Position, validity: Validity, schedule: Schedule, day: 
         and found.end > validity.start))
 }
 
+// One of the validity's own days has a window that would start earlier and run into the validity.
+// If that window can't be made, the day isn't due, but it's refused all the same.
+spec fn is_early(position: Position, validity: Validity, schedule: Schedule, day: Day) -> Bool {
+  from = validity.start.floor_div(1440) * 1440
+  window.nominal_start(position, schedule, day) returns _
+    and window.nominal_start(position, schedule, day) < from <= day * 1440
+    and window.nominal_end(position, schedule, day) returns _
+    and window.nominal_end(position, schedule, day) > validity.start
+}
+
 spec fn is_same_date(a: Int, b: Int) -> Bool { a.floor_div(1440) == b.floor_div(1440) }
 
-// Returns the windows in order, or fails for the earliest one that can't be allowed.
+// Returns the windows in order, or fails for the earliest one that can't be allowed. An early day
+// whose window can't be made is the last fault to be named, as its date may be before the validity.
 pub fn plan(position: Position, validity: Validity, schedule: Schedule) -> Draft {
   claim if succeeds { result.validity == validity }
 
@@ -96,7 +107,7 @@ pub fn plan(position: Position, validity: Validity, schedule: Schedule) -> Draft
     }
   }
 
-  // A refusal is true of a day that's due.
+  // A refusal is true of a day that's due, or early.
   claim if fails Refusal.outside(each) {
     (any day: Day {
       each.is_for(schedule, position, day) and is_due(position, validity, schedule, day)
@@ -105,7 +116,9 @@ pub fn plan(position: Position, validity: Validity, schedule: Schedule) -> Draft
 
   claim if fails Refusal.bad_window(problem) {
     any day: Day {
-      problem.is_real(schedule, position, day) and is_due(position, validity, schedule, day)
+      problem.is_real(schedule, position, day)
+        and (is_due(position, validity, schedule, day)
+          or is_early(position, validity, schedule, day))
     }
   }
 
@@ -126,10 +139,7 @@ pub fn plan(position: Position, validity: Validity, schedule: Schedule) -> Draft
         and each.end <= validity.end
     }
 
-    found = window.on_day(position, schedule, day) catch problem {
-      fail Refusal.bad_window(problem)
-    }
-
+    found = window_of(position, schedule, day)
     if found.start < validity.start or found.end > validity.end { fail Refusal.outside(found) }
     windows.push(found)
   }
@@ -157,7 +167,35 @@ pub fn plan(position: Position, validity: Validity, schedule: Schedule) -> Draft
   }
 
   if windows.is_empty() { fail Refusal.no_windows }
+  check_early_days(position, validity, schedule)
   Draft { validity, windows }
+}
+
+// Fails for the first early day whose window can't be made.
+fn check_early_days(position: Position, validity: Validity, schedule: Schedule) {
+  claim if succeeds {
+    every day: Day {
+      if is_early(position, validity, schedule, day) { is_due(position, validity, schedule, day) }
+    }
+  }
+
+  claim if fails refusal {
+    refusal is :bad_window(problem) and any day: Day {
+      problem.is_real(schedule, position, day) and is_early(position, validity, schedule, day)
+    }
+  }
+
+  first_date = validity.first_day()
+  for day in first_date..first_date + search_days {
+    if utc.day_of(window.nominal_start(position, schedule, day)) < first_date
+        and window.nominal_end(position, schedule, day) > validity.start {
+      _ = window_of(position, schedule, day)
+    }
+  }
+}
+
+fn window_of(position: Position, schedule: Schedule, day: Day) -> Window {
+  window.on_day(position, schedule, day) catch problem { fail Refusal.bad_window(problem) }
 }
 
 // With its offset, a sun term is never this many dates from its solar day.
