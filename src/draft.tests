@@ -91,9 +91,22 @@ test "a window that ends at 0000 uses the date that begins then" {
     .starts_with("The window of 2027-01-11")
 }
 
-test "windows that overlap are both kept" {
-  expect outcome(london, "2702100000", "2702112359", "SR to next 0725")
-    == "10 0726-0725, 11 0724-0725"
+test "windows that overlap are refused" {
+  until = each("2702112359", "2702122359")
+  expect outcome(aerodrome("EGLL"), "2702100000", until, "SR to next 0725")
+    == "The window of 2027-02-10, 0726-0725, and that of 2027-02-11, 0724-0725, overlap."
+}
+
+test "a window may start at the minute when the one before it ends" {
+  expect outcome(aerodrome("EGLL"), "2703100000", "2703120624", "SR to next SR")
+    == "10 0628-0626, 11 0626-0624"
+}
+
+test "an overlap is named after its later window's other faults, and before any later day's" {
+  expect outcome(aerodrome("EGLL"), "2703100000", "2703120624", "SR-1 to next SR")
+    == "The window of 2027-03-10, 0627-0626, and that of 2027-03-11, 0625-0624, overlap."
+  expect outcome(aerodrome("EGLL"), "2703100000", "2703120623", "SR-1 to next SR")
+    == "The window of 2027-03-11, 0625-0624, ends after the validity does, at 2027-03-12 0623."
 }
 
 test "the first date with no sunrise is named" {
