@@ -12,6 +12,10 @@ pub type Draft { pub readonly validity: Validity, pub readonly windows: List<Win
   claim every j in 0..@windows.size {
     every i in 0..j { @windows[i].start < @windows[j].start }
   }
+  // No two windows overlap, though one may start at the minute when another ends.
+  claim every j in 0..@windows.size {
+    every i in 0..j { @windows[i].end <= @windows[j].start }
+  }
 
 pub type Refusal = outside(Window) | bad_window(window.Problem) | no_windows
 
