@@ -5,9 +5,6 @@
   It's taken as the local noon or midnight when the sun comes closest to the horizon, plus the
   offset. That only decides whether the day is refused or passed over, and is never shown. The
   alternative is to refuse such a day however late the validity starts.
-- **May two windows overlap?** The spec doesn't forbid it, so they're accepted and shown as they
-  are. It takes a window of nearly a day: at Heathrow, `SR to next 0725` runs from 0726 on
-  2027-02-10 to 0725 on the 11th, and the next window starts at 0724.
 
 ## Rules that must always hold
 1. No part of any window is outside the notice's validity. A schedule that would put one there is
@@ -21,6 +18,7 @@
 7. The windows are in order, and none is there twice. No window that would start while the notice is
    valid is left out, and nor is one of the validity's own days whose window would reach into it,
    whether or not that window can be made. The schedule is refused instead.
+8. No two windows of a schedule overlap. One may start at the very minute when the one before ends.
 
 ## Other rules
 - A window starts on every UTC date that the validity touches, so a first or last day whose window
@@ -57,6 +55,8 @@
 - A refusal names the earliest date at fault. All dates are UTC, and may be before the validity. The
   exception is a window from the date before that can't be made: it's named only if nothing else is
   wrong, and that includes a validity in which no window starts.
+- A refusal for an overlap gives the date and times of both windows, the earlier first. The fault
+  belongs to the later window, and comes after that window's other faults.
 - An aerodrome is picked at once by its whole code, or if it's the only match and has the typed text
   unbroken. Otherwise up to nine matches are listed, to be picked by number. A number that's in
   the list comes before a code that's written the same, so `2` is the second match, but `02` isn't.

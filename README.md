@@ -2,7 +2,8 @@
 
 Drafts the daily schedule of a notice to airmen from sunrise, sunset and UTC clock times. It asks
 for an aerodrome, the notice's validity and a schedule, and shows each day's window in a table. Once
-you say yes, it prints the schedule text. A schedule that doesn't fit the validity is refused.
+you say yes, it prints the schedule text. A schedule is refused if it doesn't fit the validity, or if
+its windows overlap.
 
     stet build      # writes tmp/main
     tmp/main
@@ -48,7 +49,7 @@ with the columns `code`, `name`, `latitude` and `longitude`, in degrees north an
 ## What's proved and what's tested
 Proved, for every input:
 - **The windows.** Every window of an accepted schedule is inside the validity, ends after it
-  starts, and is shorter than a day. They're in order, and none is there twice.
+  starts, and is shorter than a day. They're in order, none is there twice, and no two overlap.
 - **Their times.** Each end of a window is the clock time that was asked for, or a sunrise or sunset
   plus its offset, so none is trimmed, split at midnight or guessed. Sunrise is a minute when the
   sun is up and wasn't a minute before, and sunset the reverse. `SR-SS` takes both from one local
@@ -61,9 +62,9 @@ Proved, for every input:
   date before, if it's for one of the validity's own days at the aerodrome. That holds even if the
   window lacks its sunrise or sunset, or would last 24 hours or more.
 - **Refusals.** A window that's refused as outside the validity, too long or not ending after it
-  starts really is. A sunrise or a sunset that's said to be missing is one that a window on those
-  days needs, and on the date that's named the sun is down at a local noon, or up at a local
-  midnight.
+  starts really is, and two that are said to overlap really do. A sunrise or a sunset that's said to
+  be missing is one that a window on those days needs, and on the date that's named the sun is down
+  at a local noon, or up at a local midnight.
 - **The text.** Read back with nothing but the validity, it gives each window once, and no other.
   src/reading.stet says how it's read. Writing it never panics.
 - **Approval.** Text is printed at most once, and only if the last answer on whether to print it was

@@ -17,7 +17,11 @@ pub type Draft { pub readonly validity: Validity, pub readonly windows: List<Win
     every i in 0..j { @windows[i].end <= @windows[j].start }
   }
 
-pub type Refusal = outside(Window) | bad_window(window.Problem) | no_windows
+pub type Refusal =
+  | outside(Window)
+  | bad_window(window.Problem)
+  | overlap(earlier: Window, later: Window)
+  | no_windows
 
 // A day is due a window if that would start on a UTC date that the validity touches. Far enough
 // east, a day's sun rises on the UTC date before. So one of the validity's own days is also due if
@@ -126,6 +130,16 @@ pub fn plan(position: Position, validity: Validity, schedule: Schedule) -> Draft
     }
   }
 
+  claim if fails Refusal.overlap(earlier, later) {
+    earlier.start < later.start < earlier.end
+      and (any day: Day {
+        earlier.is_for(schedule, position, day) and is_due(position, validity, schedule, day)
+      })
+      and any day: Day {
+        later.is_for(schedule, position, day) and is_due(position, validity, schedule, day)
+      }
+  }
+
   claim if fails Refusal.no_windows {
     every day: Day { not is_due(position, validity, schedule, day) }
   }
@@ -143,8 +157,16 @@ pub fn plan(position: Position, validity: Validity, schedule: Schedule) -> Draft
         and each.end <= validity.end
     }
 
+    invariant every j in 0..windows.size {
+      every i in 0..j { windows[i].end <= windows[j].start }
+    }
+
     found = window_of(position, schedule, day)
     if found.start < validity.start or found.end > validity.end { fail Refusal.outside(found) }
+    if windows.last() is some(previous) and found.start < previous.end {
+      fail Refusal.overlap(previous, found)
+    }
+
     windows.push(found)
   }
 
@@ -301,6 +323,9 @@ pub fn Refusal.message(self, validity: Validity) -> Text {
     :bad_window(:too_long(start, end)) =>
       "The window of {utc.date(utc.day_of(start))} would last 24 hours or more: it would run from "
         + "{utc.format(start)} to {utc.format(end)}."
+    :overlap(earlier, later) =>
+      "The window of {utc.date(earlier.day())}, {earlier.clock_range()}, and that of "
+        + "{utc.date(later.day())}, {later.clock_range()}, overlap."
     :no_windows => "No window starts on {utc.date(validity.first_day())}, the validity's only date."
   }
 }

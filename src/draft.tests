@@ -208,13 +208,19 @@ test "each sunrise or sunset in the validity starts a window, anywhere" (
 }
 
 // How a validity's schedule should turn out. A refusal has the date that it names.
-type Verdict = accepted(List<(Int, Int)>) | outside(Int) | bad_window(Day) | no_windows
+type Verdict =
+  | accepted(List<(Int, Int)>)
+  | outside(Int)
+  | bad_window(Day)
+  | overlap(Int, Int)
+  | no_windows
 
 fn verdict(position: Position, period: Validity, daily: Schedule) -> Verdict {
   drafted = plan(position, period, daily) catch refusal {
     return match refusal {
       :outside(found) => :outside(found.start)
       :bad_window(problem) => :bad_window(date_named(problem))
+      :overlap(earlier, later) => :overlap(earlier.start, later.start)
       :no_windows => :no_windows
     }
   }
@@ -260,6 +266,10 @@ fn model(position: Position, period: Validity, daily: Schedule) -> Verdict {
     has_heir = due.any(((_, other)) => start < other < period.end and other / 1440 == start / 1440)
     if found.end <= period.start and has_heir { continue }
     if start < period.start or found.end > period.end { return :outside(start) }
+    if kept.first_where(((_, end)) => end > start) is some((other, _)) {
+      return :overlap(other, start)
+    }
+
     kept.push((start, found.end))
   }
 
@@ -302,6 +312,9 @@ test "they match it where a date has two starts or none, and where the sun stops
     (dhaka, "2027-10-21", "SR-SS"),
     (sydney, "2027-01-10", "SR-SS"),
     (london, "2027-03-10", "SR-385 to next SR-386"),
+    (london, "2027-02-10", "SR to next 0725"),
+    (london, "2027-03-10", "SR to next SR"),
+    (london, "2027-03-10", "SR-1 to next SR"),
     (tromso, "2027-11-26", "SR-SS"),
     (tromso, "2027-11-26", "SS-SR"),
     (tromso, "2027-01-14", "SR-SS"),
