@@ -1,7 +1,7 @@
 # Notes
 
 ## Open questions
-- **When would a first day's window have ended, if it ends at a sunrise or a sunset that's missing?**
+- **When would a first day's window have ended, if its ending sunrise or sunset is missing?**
   It's taken as the local noon or midnight when the sun comes closest to the horizon, plus the
   offset. That only decides whether the day is refused or passed over, and is never shown. The
   alternative is to refuse such a day however late the validity starts.
@@ -45,7 +45,7 @@
   refused, as `SR-0800` is when the sun rises at 0805. `SR to next 0800` asks for the long window.
   An end that's any earlier is the next day's even without `next`, so `2200-SS` at Heathrow in
   mid-December is nearly 18 hours.
-- A polar day is refused only if it lacks an event that the schedule uses, so `0800-1600` is allowed.
+- A polar day is refused only if it lacks an event that the schedule uses, so `0800-1600` is fine.
 - The printed text has clock times, and never SR or SS.
 - Offsets are added after the rounding.
 - Where sunrise or sunset drifts across midnight UTC, a date can have two windows or none. A
@@ -54,7 +54,7 @@
   sunrise can come at any hour, so its day may be refused as having none.
 - A refusal names the earliest date at fault. All dates are UTC, and may be before the validity. The
   exception is a window from the date before that can't be made: it's named only if nothing else is
-  wrong, and that includes a validity in which no window starts.
+  wrong. So if no window starts in the validity at all, that's what the refusal says.
 - A refusal for an overlap gives the date and times of both windows, the earlier first. The fault
   belongs to the later window, and comes after that window's other faults.
 - An aerodrome is picked at once by its whole code, or if it's the only match and has the typed text

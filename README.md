@@ -2,8 +2,8 @@
 
 Drafts the daily schedule of a notice to airmen from sunrise, sunset and UTC clock times. It asks
 for an aerodrome, the notice's validity and a schedule, and shows each day's window in a table. Once
-you say yes, it prints the schedule text. A schedule is refused if it doesn't fit the validity, or if
-its windows overlap.
+you say yes, it prints the schedule text. A schedule is refused if it doesn't fit the validity, or
+if its windows overlap.
 
     stet build      # writes tmp/main
     tmp/main
