@@ -1,10 +1,13 @@
 # Notes
 
 ## Open questions
-- **When would a first day's window have ended, if its ending sunrise or sunset is missing?**
-  It's taken as the local noon or midnight when the sun comes closest to the horizon, plus the
-  offset. That only decides whether the day is refused or passed over, and is never shown. The
-  alternative is to refuse such a day however late the validity starts.
+- **Is an excepted date a day off in the year before the validity?** It matters only far enough
+  east, as for `SR-SS EXC DEC 31` at Sydney from 2027-01-01 0000 to the end of that year. The first
+  day's window would start on 2026-12-31, which is taken as excepted too. The alternative is to
+  refuse it, as starting before the validity does.
+- **May a first date's window be left out if it can't be made, but would have ended by the
+  validity's start?** It's refused, as it always was, even if a later window uses that date. The
+  alternative is to leave it out, like one that can be made.
 
 ## Rules that must always hold
 1. No part of any window is outside the notice's validity. A schedule that would put one there is
@@ -17,14 +20,25 @@
    They're the windows of the aerodrome, the validity and the schedule that were last given.
 7. The windows are in order, and none is there twice. No window that would start while the notice is
    valid is left out, and nor is one of the validity's own days whose window would reach into it,
-   whether or not that window can be made. The schedule is refused instead.
-8. No two windows of a schedule overlap. One may start at the very minute when the one before ends.
+   whether or not that window can be made. The schedule is refused instead. A window that would
+   start on a day off isn't part of the schedule.
+8. No two windows of a schedule overlap, whichever parts they're from. One may start at the very
+   minute when the one before ends, and they stay separate.
+9. No window starts on a day off for its part, and days off take away no other window.
+10. The text names no date twice.
 
 ## Other rules
-- A window starts on every UTC date that the validity touches, so a first or last day whose window
-  misses the validity altogether is refused, and not dropped. There's one exception, so that an
-  overnight schedule can fit: a window that's wholly outside the validity is left out if another
-  window already uses its date, as on the morning when the last night's window ends.
+- A window's day is the UTC date on which it starts, even where the local day differs. A day off is
+  an excepted date, or a weekday that the window's part doesn't list. A window that runs on into a
+  day off stays whole. One that would start on a day off is never a reason to refuse, even if it
+  can't be made, so the rules below aren't about it.
+- To say on which date a window would start, or when it would end, a missing sunrise or sunset
+  counts as the local noon or midnight when the sun comes closest to the horizon, plus the offset.
+  That time is never shown.
+- Each window starts on every UTC date that the validity touches, so a first or last day whose
+  window misses the validity altogether is refused, and not dropped. There's one exception: any
+  number of windows that are wholly outside the validity are left out if a window that's kept, of
+  any part, uses their date, as on the morning when the last night's window ends.
 - A window that starts on the UTC date before the validity, and runs on into it, is refused if it's
   for one of the validity's own days at the aerodrome, as `SR-SS` is at Sydney from 0000. The night
   before (`SS-SR` at Heathrow from 0000) and a start by the clock on the date before (`2300-SS` at
@@ -46,17 +60,27 @@
   An end that's any earlier is the next day's even without `next`, so `2200-SS` at Heathrow in
   mid-December is nearly 18 hours.
 - A polar day is refused only if it lacks an event that the schedule uses, so `0800-1600` is fine.
-- The printed text has clock times, and never SR or SS.
+- The printed text has dates and clock times, and never SR, SS, weekdays or `EXC`. Dates share a
+  line exactly when all their windows agree, and lines are in order of their first dates.
+- An excepted day has two digits, as in the printed text, and a range stays within its month.
+  `FEB 29` can be read, but the validity has to touch one.
 - Offsets are added after the rounding.
 - Where sunrise or sunset drifts across midnight UTC, a date can have two windows or none. A
-  validity in which no window starts is refused.
+  validity in which no window starts is refused. The refusal blames the days asked for only if
+  there would be a window without days off. One part alone may have no window.
 - A sunrise is only looked for before local noon, and a sunset after it. At a pole, the year's one
   sunrise can come at any hour, so its day may be refused as having none.
-- A refusal names the earliest date at fault. All dates are UTC, and may be before the validity. The
-  exception is a window from the date before that can't be made: it's named only if nothing else is
-  wrong. So if no window starts in the validity at all, that's what the refusal says.
+- An excepted date that the validity doesn't touch is refused before any other fault, and the first
+  that was typed is named.
+- Otherwise a refusal is for the first window at fault, in order of their starts, with ties in the
+  order typed. All dates are UTC, and may be before the validity. The exception is a window from the
+  date before that can't be made: it's named only if nothing else is wrong. So if no window starts
+  in the validity at all, that's what the refusal says.
+- Where drift starts one typed window twice in a row on the first date, and both end before the
+  validity starts, the refusal names the second.
 - A refusal for an overlap gives the date and times of both windows, the earlier first. The fault
-  belongs to the later window, and comes after that window's other faults.
+  belongs to the later window, and comes after that window's other faults. A window that's given
+  twice overlaps itself.
 - An aerodrome is picked at once by its whole code, or if it's the only match and has the typed text
   unbroken. Otherwise up to nine matches are listed, to be picked by number. A number that's in
   the list comes before a code that's written the same, so `2` is the second match, but `02` isn't.
