@@ -47,9 +47,9 @@ test "a whole session" with scenarios {
           EGLL London Heathrow (51.48N 0.46W), valid 2027-01-10 0000 to 2027-01-11 2359
           Sunrise is rounded up to the minute, and sunset down.
 
-          Start (UTC)      End (UTC)        Length
-          2027-01-10 0835  2027-01-10 1614  7h 39m
-          2027-01-11 0834  2027-01-11 1615  7h 41m
+          Day  Start (UTC)      End (UTC)        Length
+          SUN  2027-01-10 0835  2027-01-10 1614  7h 39m
+          MON  2027-01-11 0834  2027-01-11 1615  7h 41m
 
           Print this schedule? (yes/no): yes
 

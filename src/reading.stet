@@ -1,5 +1,5 @@
 // What a schedule text means to someone who has only the text and the notice's validity, and what
-// a time in the table means.
+// a day or a time in the table means.
 //
 // This is for claims, and never runs. It shares no code with the writers, so that one slip can't
 // change both.
@@ -110,6 +110,24 @@ pub spec fn month_in(word: [u8]) -> Int? {
     else => none
   }
 }
+
+// Monday is 0.
+pub spec fn weekday_in(word: [u8]) -> Int? {
+  if word.size != 3 { return none }
+  match (word[0], word[1], word[2]) {
+    ('M', 'O', 'N') => 0
+    ('T', 'U', 'E') => 1
+    ('W', 'E', 'D') => 2
+    ('T', 'H', 'U') => 3
+    ('F', 'R', 'I') => 4
+    ('S', 'A', 'T') => 5
+    ('S', 'U', 'N') => 6
+    else => none
+  }
+}
+
+// Day 20,878 is 2027-03-01, a Monday.
+pub spec fn weekday_on(day: Int) -> Int { (day - 20_878).floor_mod(7) }
 
 // The word has nothing that would end it or its line.
 pub spec fn is_word(word: [u8]) -> Bool {

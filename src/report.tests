@@ -3,7 +3,7 @@ import ./schedule { Schedule }
 import ./utc { ClockTime }
 import ./validity { Validity }
 
-test "a row has a window's start, end and length" (
+test "a row has a window's weekday, start, end and length" (
   first: NoticeDay,
   from: ClockTime,
   to: ClockTime,
@@ -18,10 +18,12 @@ test "a row has a window's start, end and length" (
   expect lines.lines().size == 3
   for at, line in lines.lines()[1..] {
     cells = line.words().list()
-    expect cells.size == 6
-    expect validity.parse_time("{cells[0]} {cells[1]}") == start + at * 1440
-    expect validity.parse_time("{cells[2]} {cells[3]}") == start + at * 1440 + length
-    expect cells[4] == "{length / 60}h" and cells[5] == "{length % 60 / 10}{length % 10}m"
+    expect cells.size == 7
+    weekday = utc.date(first + at).weekday()
+    expect cells[0] == "MONTUEWEDTHUFRISATSUN"[weekday * 3 - 3..weekday * 3]
+    expect validity.parse_time("{cells[1]} {cells[2]}") == start + at * 1440
+    expect validity.parse_time("{cells[3]} {cells[4]}") == start + at * 1440 + length
+    expect cells[5] == "{length / 60}h" and cells[6] == "{length % 60 / 10}{length % 10}m"
   }
 }
 

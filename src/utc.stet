@@ -27,6 +27,22 @@ pub fn next_at(clock: ClockTime, after: Minute) -> Minute {
 
 pub fn date(day: Day) -> time.Date { time.Date.from_day_number(day) }
 
+pub table Weekday | word: Str {
+  monday          | "MON"
+  tuesday         | "TUE"
+  wednesday       | "WED"
+  thursday        | "THU"
+  friday          | "FRI"
+  saturday        | "SAT"
+  sunday          | "SUN"
+}
+
+pub fn weekday(day: Day) -> Weekday {
+  claim reading.weekday_in(result.word) == reading.weekday_on(day)
+
+  Weekday.all[(day + 3).floor_mod(7)]  // 1970 began on a Thursday.
+}
+
 // Reads HHMM or HH:MM.
 pub fn parse_clock(text: Str) -> ClockTime? {
   digits = if text.size == 5 and text[2] == ':' { text.replace(":", "") } else { copy text }
@@ -65,6 +81,10 @@ expect format(midnight(20_828) + 390) == "2027-01-10 0630"
 test "what isn't a clock time is refused" {
   expect parse_clock(each("", "630", "2400", "0660", "6:30", "063:0", "+630", "06:3:", "é30"))
     is none
+}
+
+test "weekdays agree with the calendar" (day: time.DayNumber) {
+  expect Int(weekday(day)) + 1 == date(day).weekday()
 }
 
 test "a clock time reads back" (clock: ClockTime) {

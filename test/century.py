@@ -30,7 +30,7 @@ def check(code, until, schedule, count):
     run = subprocess.run(
         [os.environ["PROGRAM"]], input=answers, capture_output=True, text=True, check=True, timeout=50
     )
-    rows = re.findall(r"^(\S+ \d{4})  (\S+ \d{4})  ", run.stderr, re.MULTILINE)
+    rows = re.findall(r"^[A-Z]{3}  (\S+ \d{4})  (\S+ \d{4})  ", run.stderr, re.MULTILINE)
     shown = [tuple(datetime.strptime(cell, "%Y-%m-%d %H%M") for cell in row) for row in rows]
     assert len(shown) == count, (code, len(shown))
     assert sorted(read_back(run.stdout)) == shown, code
