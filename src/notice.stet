@@ -1,6 +1,7 @@
-// The schedule text for a notice. Each line has the dates that share a pair of times:
+// The schedule text for a notice. Each line has the dates whose windows all agree, and then those
+// windows:
 //
-//     DEC 18-20 31 JAN 01 0805-1553
+//     DEC 18-20 31 JAN 01 0805-1200 1300-1553
 //
 // A date is the one on which its window starts, and an end that's earlier on the clock is on the
 // next day. Years are only written if the validity has some date twice.
@@ -9,7 +10,7 @@ part proofs/notice
 import time
 import ./draft { Draft }
 import ./reading { Named, Span }
-import ./utc { ClockTime }
+import ./utc { ClockTime, Day }
 import ./validity { Validity }
 import ./window { Window }
 
@@ -25,56 +26,86 @@ pub fn text(draft: Draft) -> Text {
   // Read back, it gives each of the draft's windows once, and nothing else.
   claim is_permutation(reading.windows_in(result, draft.validity), draft.windows.map(span_of))
 
+  // It names no date twice.
+  claim reading.dates_named(result, draft.validity).all_distinct(date => date)
+
   spec opening = opening_of(draft.validity)
-  by_times = draft.windows.group_by(clock_times)
-  groups = by_times.entry_list()
+  by_date = draft.windows.group_by(each => each.day())
+  agendas = by_date.entry_list()
+  prove every agenda in agendas { is_agenda(agenda, draft.validity) }
+  groups = grouped_by_times(agendas)
   var lines = List<Text>()
   for at, group in groups {
     invariant lines.size == at and every line in lines { not line.has('\n') }
-    invariant lines.flat_map(line => reading.line_windows(line, opening))
-      == groups[..at].flat_map(each => each.value).map(span_of)
+    invariant every i, line in lines { is_line_of(line, groups[i].value, opening) }
 
     lines.push(write_line(group.value, draft.validity))
-    proof map_join(groups[..at].flat_map(each => each.value), group.value, span_of)
   }
 
-  // The lines read back as the groups, one after another, and those only reorder the windows.
-  proof groups_have_every_window(groups, draft.windows)
-  proof permutation_map(groups.flat_map(each => each.value), draft.windows, span_of)
-  proof lines_read_back(lines, draft.validity)
+  // The lines read back as the groups, one after another. Those only reorder the dates, which only
+  // reorder the windows.
+  spec written = groups.flat_map(group => group.value)
+  proof lines_read_back(lines, groups, draft.validity)
+  proof groups_have_every_item(agendas, draft.windows, each => each.day())
+  proof reordering_keeps_windows(written, agendas, draft.windows)
+  proof reordering_keeps_dates_apart(written, agendas, draft.validity)
   lines.join("\n") + "\n"
+}
+
+// A date, and the windows that start on it.
+type Agenda = MapEntry<Day, List<Window>>
+
+fn times_of(agenda: Agenda) -> List<(ClockTime, ClockTime)> {
+  claim never panics
+  claim result == agenda.value.map(clock_times)
+
+  agenda.value.map(clock_times)
+}
+
+fn grouped_by_times(agendas: [Agenda]) -> List<Group> {
+  claim is_permutation(result.flat_map(group => group.value), agendas)
+  claim every group in result {
+    group.value.size > 0
+      and every agenda in group.value { agendas.has(agenda) and times_of(agenda) == group.key }
+  }
+
+  by_times = agendas.group_by(agenda => times_of(agenda))
+  groups = by_times.entry_list()
+  proof groups_have_every_item(groups, agendas, agenda => times_of(agenda))
+  groups
 }
 
 fn clock_times(window: Window) -> (ClockTime, ClockTime) {
   (utc.clock_time(window.start), utc.clock_time(window.end))
 }
 
-fn write_line(windows: [Window], validity: Validity) -> Text {
-  proved require windows.size > 0
-  proved require every each in windows {
-    validity.start <= each.start < validity.end and clock_times(each) == clock_times(windows[0])
+fn write_line(agendas: [Agenda], validity: Validity) -> Text {
+  proved require agendas.size > 0
+  proved require every agenda in agendas {
+    is_agenda(agenda, validity) and times_of(agenda) == times_of(agendas[0])
   }
 
-  claim reading.line_windows(result, opening_of(validity)) == windows.map(span_of)
-  claim not result.has('\n')
+  claim is_line_of(result, agendas, opening_of(validity)) and not result.has('\n')
 
-  dates = windows.map(each => utc.date(each.day()))
+  dates = agendas.map(agenda => utc.date(agenda.key))
   has_years = needs_years(validity)
-  prove every i, each in windows {
-    reading.span_on(named(dates[i]), each.start.floor_mod(1440), each.end.floor_mod(1440))
-      == span_of(each)
-  } by {
-    window_reads_back(each, validity)
-  }
+  prove every i, agenda in agendas { dates[i] == time.date_of_epoch_day(agenda.key) }
 
   prove has_years or every date in dates { is_implied(named(date), opening_of(validity)) }
-  var words = date_words(dates, has_years)
-  spec dates_part = words
-  prove reading.dates_in(dates_part, opening_of(validity)).dates == dates.map(named)
+  dates_part = date_words(dates, has_years)
+  prove dates.map(named) == agendas.map(date_of)
+  prove reading.dates_in(dates_part, opening_of(validity)).dates == agendas.map(date_of)
   prove dates_part.size > 0
-  words.push(windows[0].clock_range())
-  prove words[..words.size - 1] == dates_part
-  proof split_undoes_join(words, ' ')
+  times_part = agendas[0].value.map(each => each.clock_range())
+  prove are_times_of(times_part, agendas[0])
+  prove every agenda in agendas {
+    reading.spans_on(date_of(agenda), times_part) == spans_of(agenda)
+  } by {
+    agenda_reads_back(agenda, agendas[0], times_part, validity)
+  }
+
+  proof line_reads_back(dates_part, times_part, agendas, opening_of(validity))
+  words = dates_part + times_part
   proof words_make_one_line(words)
   words.join(" ")
 }
@@ -142,7 +173,7 @@ fn year_word(year: time.Year) -> Text {
 }
 
 fn date_words(dates: [time.Date], has_years: Bool) -> List<Text> {
-  claim every word in result { reading.is_word(word) }
+  claim every word in result { reading.is_word(word) and word.size <= 5 }
   claim every opening: time.Date {
     if has_years or every date in dates { is_implied(named(date), opening) } {
       reading.dates_in(result, opening).dates == dates.map(named)
@@ -152,7 +183,7 @@ fn date_words(dates: [time.Date], has_years: Bool) -> List<Text> {
   runs = runs_of(dates)
   var words = List<Text>(), previous: time.Date? = none
   for at, run in runs {
-    invariant every word in words { reading.is_word(word) }
+    invariant every word in words { reading.is_word(word) and word.size <= 5 }
     invariant every opening: time.Date {
       if has_years or every date in dates { is_implied(named(date), opening) } {
         so_far = reading.dates_in(words, opening)

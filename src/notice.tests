@@ -16,14 +16,16 @@ fn read(written: Str, validity: Validity) -> List<Window>? {
   opening = utc.date(validity.first_day())
   var windows = List<Window>()
   for line in written.lines() {
-    (dates, some(times)) = line.cut_last(' ') else return none
-    (from, some(to)) = times.cut('-') else return none
-    opens = try utc.parse_clock(from)
-    closes = try utc.parse_clock(to)
-    for date in try read_dates(dates, opening) {
-      start = utc.midnight(date.day_number()) + opens
-      found = Window(start, utc.next_at(closes, start)) catch _ { return none }
-      windows.push(found)
+    (dates, pairs) = try read_line(line, opening)
+    for pair in pairs {
+      (from, some(to)) = pair.cut('-') else return none
+      opens = try utc.parse_clock(from)
+      closes = try utc.parse_clock(to)
+      for date in dates {
+        start = utc.midnight(date.day_number()) + opens
+        found = Window(start, utc.next_at(closes, start)) catch _ { return none }
+        windows.push(found)
+      }
     }
   }
 
@@ -31,10 +33,17 @@ fn read(written: Str, validity: Validity) -> List<Window>? {
   windows
 }
 
+// Returns the line's dates, and its pairs of times.
+fn read_line(line: Str, opening: time.Date) -> (List<time.Date>, List<Text>)? {
+  words = line.words().map(word => "{word}")
+  times_begin = try words.find_where(word => word.size == 9)
+  (try read_dates(words[..times_begin], opening), copy words[times_begin..])
+}
+
 // A date with no year is the first such date on or after `opening`.
-fn read_dates(written: Str, opening: time.Date) -> List<time.Date>? {
+fn read_dates(words: [Text], opening: time.Date) -> List<time.Date>? {
   var dates = List<time.Date>(), year: Int? = none, month: Int? = none
-  for word in written.words() {
+  for word in words {
     if months.find_where(name => name == word) is some(index) {
       month = index + 1
     } else if word.size == 4 {
@@ -78,9 +87,10 @@ test "years are written once a date comes twice" {
   expect longer.starts_with("2027 JAN 10-31 FEB") and longer.ends_with("2028 JAN 01-10 0800-1600\n")
 }
 
-test "one date can have two windows" {
-  expect text(drafted(dhaka, "2703240000", "2703251300", "SR-SS"))
-    == "MAR 24 0000-1210\nMAR 24 2359-1211\n"
+test "a date with two windows is printed once" {
+  expect text(drafted(dhaka, "2703240000", "2703251300", "SR-SS")) == "MAR 24 0000-1210 2359-1211\n"
+  expect text(drafted(dhaka, "2703220000", "2703261300", "SR-SS"))
+    == "MAR 22 0002-1210\nMAR 23 0001-1210\nMAR 24 0000-1210 2359-1211\nMAR 25 2358-1211\n"
 }
 
 test "the second reader rejects any other text" {
@@ -92,6 +102,8 @@ test "the second reader rejects any other text" {
     "JAN 10-13 2200-0600\n",
     "JAN 10-12 12 2200-0600\n",
     "JAN 10-12 2200-0601\n",
+    "JAN 10-12 0800-0900 2200-0600\n",
+    "JAN 10-11 2200-0600 12\n",
     "JAN 10-12 2200-2359\nJAN 11-13 0000-0600\n",
     "FEB 10-12 2200-0600\n",
     "2028 JAN 10-12 2200-0600\n",
@@ -102,7 +114,22 @@ test "the second reader rejects any other text" {
 
 type Days = Int where 1 <= it <= 800
 
-test "any draft reads back, with each pair of times on one line" (
+// Each date is named once, with its windows in order. Dates share a line just when those agree, and
+// lines are in order of their first dates.
+fn expect_well_written(draft: Draft) {
+  written = text(draft)
+  expect read(written, draft.validity) == draft.windows
+
+  opening = utc.date(draft.validity.first_day())
+  lines = written.lines().filter_map(line => read_line(line, opening))
+  dates = lines.flat_map(line => line.0).map(date => date.day_number())
+  expect Set.of(dates).size == dates.size
+  expect Set.of(lines.map(line => line.1)).size == lines.size
+  expect lines.map(line => line.0[0].day_number()).is_sorted()
+  for (_, pairs) in lines { expect pairs.is_sorted() }
+}
+
+test "any draft reads back, with each date once and those that agree on one line" (
   place: samples.Place,
   first: NoticeDay,
   days: Days,
@@ -122,7 +149,5 @@ test "any draft reads back, with each pair of times on one line" (
   }
 
   accepted = draft.plan(place.position(), period, daily) catch _ { return }
-  written = text(accepted)
-  expect read(written, period) == accepted.windows
-  expect written.lines().size == Set.of(accepted.windows.map(each => each.clock_range())).size
+  expect_well_written(accepted)
 }

@@ -20,12 +20,37 @@ pub spec fn windows_in(text: [u8], validity: Validity) -> List<Span?> {
   lines[..lines.size - 1].flat_map(line => line_windows(line, opening))
 }
 
-// A line is some dates, and then a pair of times.
+// Returns the dates that the text names, as often as it names them.
+pub spec fn dates_named(text: [u8], validity: Validity) -> List<Named> {
+  opening = time.date_of_epoch_day(validity.start.floor_div(1440))
+  lines = text.parts('\n')
+  lines[..lines.size - 1].flat_map(line => line_dates(line, opening))
+}
+
+// A line is some dates, and then some pairs of times. Each of its dates has each pair.
 pub spec fn line_windows(line: [u8], opening: time.Date) -> List<Span?> {
   words = line.parts(' ')
-  (opens, closes) = times_in(words[words.size - 1]) else return [none]
-  if words.size == 1 { return [none] }
-  dates_in(words[..words.size - 1], opening).dates.map(date => span_on(date, opens, closes))
+  if not (0 < times_begin(words) < words.size) { return [none] }
+  line_dates(line, opening).flat_map(date => spans_on(date, words[times_begin(words)..]))
+}
+
+pub spec fn line_dates(line: [u8], opening: time.Date) -> List<Named> {
+  words = line.parts(' ')
+  dates_in(words[..times_begin(words)], opening).dates
+}
+
+// A pair of times is longer than any word of a date.
+pub spec fn times_begin(words: [[u8]]) -> Int {
+  words.find_where(word => word.size > 5) else words.size
+}
+
+pub spec fn spans_on(date: Named, pairs: [[u8]]) -> List<Span?> {
+  pairs.map(pair => span_in(date, pair))
+}
+
+pub spec fn span_in(date: Named, pair: [u8]) -> Span? {
+  (opens, closes) = try times_in(pair)
+  span_on(date, opens, closes)
 }
 
 // An end that isn't later on the clock is on the next day.

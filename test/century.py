@@ -9,12 +9,10 @@ MONTHS = "JAN FEB MAR APR MAY JUN JUL AUG SEP OCT NOV DEC".split()
 
 
 def read_back(text):
+    named = set()
     for line in text.splitlines():
-        *dates, times = line.split()
-        opens, closes = (timedelta(hours=int(t[:2]), minutes=int(t[2:])) for t in times.split("-"))
-        if closes < opens:
-            closes += timedelta(days=1)
-        for word in dates:
+        pairs = [word for word in line.split() if len(word) == 9]
+        for word in line.split()[: -len(pairs)]:
             if word in MONTHS:
                 month = MONTHS.index(word) + 1
             elif len(word) == 4:
@@ -22,7 +20,16 @@ def read_back(text):
             else:
                 for day in range(int(word[:2]), int(word[-2:]) + 1):
                     midnight = datetime(year, month, day)
-                    yield midnight + opens, midnight + closes
+                    assert midnight not in named, midnight
+                    named.add(midnight)
+                    yield from (window_on(midnight, pair) for pair in pairs)
+
+
+def window_on(midnight, pair):
+    opens, closes = (timedelta(hours=int(t[:2]), minutes=int(t[2:])) for t in pair.split("-"))
+    if closes < opens:
+        closes += timedelta(days=1)
+    return midnight + opens, midnight + closes
 
 
 def check(code, until, schedule, count):
