@@ -1,5 +1,5 @@
 // A schedule's windows over a whole validity, or the reason why it's refused.
-import ./schedule { Schedule }
+import ./schedule { Hours }
 import ./sun { Position }
 import ./utc { Day }
 import ./validity { Validity }
@@ -26,7 +26,7 @@ pub type Refusal =
 // A day is due a window if that would start on a UTC date that the validity touches. Far enough
 // east, a day's sun rises on the UTC date before. So one of the validity's own days is also due if
 // its window starts earlier and runs into the validity.
-spec fn is_due(position: Position, validity: Validity, schedule: Schedule, day: Day) -> Bool {
+spec fn is_due(position: Position, validity: Validity, schedule: Hours, day: Day) -> Bool {
   from = validity.start.floor_div(1440) * 1440
   until = validity.end.ceil_div(1440) * 1440
   window.nominal_start(position, schedule, day) returns _
@@ -39,7 +39,7 @@ spec fn is_due(position: Position, validity: Validity, schedule: Schedule, day: 
 
 // One of the validity's own days has a window that would start earlier and run into the validity.
 // If that window can't be made, the day isn't due, but it's refused all the same.
-spec fn is_early(position: Position, validity: Validity, schedule: Schedule, day: Day) -> Bool {
+spec fn is_early(position: Position, validity: Validity, schedule: Hours, day: Day) -> Bool {
   from = validity.start.floor_div(1440) * 1440
   window.nominal_start(position, schedule, day) returns _
     and window.nominal_start(position, schedule, day) < from <= day * 1440
@@ -51,7 +51,7 @@ spec fn is_same_date(a: Int, b: Int) -> Bool { a.floor_div(1440) == b.floor_div(
 
 // Returns the windows in order, or fails for the earliest one that can't be allowed. An early day
 // whose window can't be made is the last fault to be named, as its date may be before the validity.
-pub fn plan(position: Position, validity: Validity, schedule: Schedule) -> Draft {
+pub fn plan(position: Position, validity: Validity, schedule: Hours) -> Draft {
   claim if succeeds { result.validity == validity }
 
   // Each window is the one that was asked for on some day, so none is trimmed to fit.
@@ -198,7 +198,7 @@ pub fn plan(position: Position, validity: Validity, schedule: Schedule) -> Draft
 }
 
 // Fails for the first early day whose window can't be made.
-fn check_early_days(position: Position, validity: Validity, schedule: Schedule) {
+fn check_early_days(position: Position, validity: Validity, schedule: Hours) {
   claim if succeeds {
     every day: Day {
       if is_early(position, validity, schedule, day) { is_due(position, validity, schedule, day) }
@@ -220,7 +220,7 @@ fn check_early_days(position: Position, validity: Validity, schedule: Schedule) 
   }
 }
 
-fn window_of(position: Position, schedule: Schedule, day: Day) -> Window {
+fn window_of(position: Position, schedule: Hours, day: Day) -> Window {
   window.on_day(position, schedule, day) catch problem { fail Refusal.bad_window(problem) }
 }
 
@@ -235,7 +235,7 @@ spec fn is_rising(days: [Day]) -> Bool {
 
 // Returns the days that are due. Where the sun rises or sets near midnight UTC, a date can have two
 // windows, or none.
-fn due_days(position: Position, validity: Validity, schedule: Schedule) -> List<Day> {
+fn due_days(position: Position, validity: Validity, schedule: Hours) -> List<Day> {
   claim is_rising(result)
   claim every day in result { is_due(position, validity, schedule, day) }
 
@@ -259,7 +259,7 @@ fn due_days(position: Position, validity: Validity, schedule: Schedule) -> List<
 
 // Returns the days that are due, less any whose window is wholly outside the validity on a date
 // that its neighbor already uses.
-fn scheduled_days(position: Position, validity: Validity, schedule: Schedule) -> List<Day> {
+fn scheduled_days(position: Position, validity: Validity, schedule: Hours) -> List<Day> {
   claim is_rising(result)
   claim every day in result { is_due(position, validity, schedule, day) }
 
@@ -299,7 +299,7 @@ fn scheduled_days(position: Position, validity: Validity, schedule: Schedule) ->
 }
 
 // Returns none if the day has no valid window. If it's due, it's then kept for `plan` to refuse.
-fn end_of(position: Position, schedule: Schedule, day: Day) -> utc.Minute? {
+fn end_of(position: Position, schedule: Hours, day: Day) -> utc.Minute? {
   found = window.on_day(position, schedule, day) catch _ { return none }
   found.end
 }

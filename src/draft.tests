@@ -169,7 +169,7 @@ test "clock times match a slow model" (
   }
 
   fits = duration > 0 and expected.all(((opens, closes)) => start <= opens and closes <= end)
-  daily = Schedule { start: :clock(from), end: :clock(to) }
+  daily = Hours { start: :clock(from), end: :clock(to) }
   drafted = plan(london, Validity { start, end }, daily) catch _ {
     expect not fits
     return
@@ -190,7 +190,7 @@ test "each sunrise or sunset in the validity starts a window, anywhere" (
   position = place.position()
   end = validity.NoticeTime.of((first + 3) * 1440) else return
   period = Validity { start: first * 1440, end }
-  daily = Schedule { start: :sun(event, offset), end: :sun(event, offset + 1) }
+  daily = Hours { start: :sun(event, offset), end: :sun(event, offset + 1) }
   drafted = plan(position, period, daily) catch refusal {
     expect refusal is :bad_window(:no_event(_, _, _)) and place.north.abs() >= 65
     return
@@ -215,7 +215,7 @@ type Verdict =
   | overlap(Int, Int)
   | no_windows
 
-fn verdict(position: Position, period: Validity, daily: Schedule) -> Verdict {
+fn verdict(position: Position, period: Validity, daily: Hours) -> Verdict {
   drafted = plan(position, period, daily) catch refusal {
     return match refusal {
       :outside(found) => :outside(found.start)
@@ -237,7 +237,7 @@ fn date_named(problem: window.Problem) -> Day {
 
 // The rule in NOTES.md on which days get a window, with none of `scheduled_days`. It looks at a
 // week more on each side, and may leave out any window, and not just the first or the last.
-fn model(position: Position, period: Validity, daily: Schedule) -> Verdict {
+fn model(position: Position, period: Validity, daily: Hours) -> Verdict {
   dates = (period.start / 1440, (period.end - 1) / 1440)
   var due = List<(Day, Int)>(), lost = List<Day>()
   for day in dates.0 - 7..dates.1 + 7 {
@@ -279,7 +279,7 @@ fn model(position: Position, period: Validity, daily: Schedule) -> Verdict {
 
 // Tries every validity that begins and ends in these three dates at a midnight, a noon, or an end
 // of a window, or a minute from one.
-fn expect_edges_match_model(position: Position, first: Day, daily: Schedule) {
+fn expect_edges_match_model(position: Position, first: Day, daily: Hours) {
   var edges = List.filled_by(7, half => first * 1440 + half * 720)
   for day in first - 3..first + 6 {
     edges.push(window.nominal_start(position, daily, day))
@@ -300,7 +300,7 @@ fn expect_edges_match_model(position: Position, first: Day, daily: Schedule) {
 test "the first and last days match a model, anywhere" (
   place: samples.Place,
   first: NoticeDay,
-  daily: Schedule,
+  daily: Hours,
 ) {
   expect_edges_match_model(place.position(), first, daily)
 }

@@ -4,7 +4,7 @@ import ./ask { Asker, Complaint, Span, say }
 import ./catalog { Aerodrome, Catalog }
 import ./draft { Draft }
 import ./report
-import ./schedule { Schedule }
+import ./schedule { Hours }
 import ./utc
 import ./validity { NoticeTime, Validity }
 
@@ -128,7 +128,7 @@ fn ask_end(edit asker: Asker, start: NoticeTime) -> Validity? {
   })
 }
 
-fn ask_schedule(edit asker: Asker) -> Schedule? {
+fn ask_schedule(edit asker: Asker) -> Hours? {
   ask_or_back(
     edit asker,
     "Daily schedule",
@@ -197,7 +197,7 @@ fn review(edit asker: Asker, place: Aerodrome, drafted: Draft) -> Bool {
   is_approved(edit asker)
 }
 
-fn advice(refusal: draft.Refusal, daily: Schedule) -> Str {
+fn advice(refusal: draft.Refusal, daily: Hours) -> Str {
   is_mixed = (daily.start is :clock(_)) != (daily.end is :clock(_))
   if is_mixed and refusal is :bad_window(:not_after_start(_, _)) {
     "If every window is meant to run on to the next such time, write \"next\" before the end."

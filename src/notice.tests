@@ -1,5 +1,5 @@
 import ./samples { NoticeDay, between, dhaka, london }
-import ./schedule { Schedule }
+import ./schedule { Hours }
 import ./sun { Position }
 
 fn drafted(position: Position, from: Str, until: Str, line: Str) -> Draft {
@@ -133,7 +133,7 @@ test "any draft reads back, with each date once and those that agree on one line
   place: samples.Place,
   first: NoticeDay,
   days: Days,
-  daily: Schedule,
+  daily: Hours,
 ) {
   end = validity.NoticeTime.of((first + days) * 1440) else return
   var period = Validity { start: first * 1440, end }

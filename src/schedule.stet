@@ -11,8 +11,8 @@ pub type Offset = Int where -999 <= it <= 999
 
 pub type Term = clock(ClockTime) | sun(sun.Event, Offset)
 
-// `says_next` is true if the end was written with NEXT.
-pub data Schedule { start: Term, end: Term, says_next: Bool = false }
+// One window, as it's typed. `says_next` is true if the end was written with NEXT.
+pub data Hours { start: Term, end: Term, says_next: Bool = false }
 
 pub table Reason | message: Str {
   no_start       | "Expected a start: SR, SS, or a UTC time such as 0800."
@@ -25,7 +25,7 @@ pub table Reason | message: Str {
 // The bytes of the line that can't be read. If the line stops too soon, it's the empty end of it.
 pub data Unreadable { start: Size, end: Size, reason: Reason }
 
-pub fn parse(line: Str) -> Schedule {
+pub fn parse(line: Str) -> Hours {
   var reader = Reader { line }
   _ = reader.eat("DLY") or reader.eat("DAILY")
   start = reader.term(:no_start)
@@ -38,7 +38,7 @@ pub fn parse(line: Str) -> Schedule {
     fail Unreadable { start: rest.start, end: line.size, reason: :trailing }
   }
 
-  Schedule { start, end, says_next }
+  Hours { start, end, says_next }
 }
 
 // Returns what to mark in a line that's still being typed: a mistake, but not a mere beginning.

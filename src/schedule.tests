@@ -1,12 +1,12 @@
 test "the spec's terms can be joined in several ways" {
   line = each("SR+30-SS-15", "sr+30 to ss-15", " SR + 30  SS - 15 ", "DLY SR PLUS30-SS MINUS15")
-  expect parse(line) == Schedule { start: :sun(:sunrise, 30), end: :sun(:sunset, -15) }
+  expect parse(line) == Hours { start: :sun(:sunrise, 30), end: :sun(:sunset, -15) }
 }
 
 test "four digits are a clock time, and fewer are an offset" {
-  expect parse("SR-1200") == Schedule { start: :sun(:sunrise, 0), end: :clock(720) }
-  expect parse("SR-120-12:00") == Schedule { start: :sun(:sunrise, -120), end: :clock(720) }
-  expect parse("2200-0600") == Schedule { start: :clock(1320), end: :clock(360) }
+  expect parse("SR-1200") == Hours { start: :sun(:sunrise, 0), end: :clock(720) }
+  expect parse("SR-120-12:00") == Hours { start: :sun(:sunrise, -120), end: :clock(720) }
+  expect parse("2200-0600") == Hours { start: :clock(1320), end: :clock(360) }
 }
 
 fn typed(term: Term) -> Text {
@@ -17,10 +17,7 @@ fn typed(term: Term) -> Text {
   }
 }
 
-test "any schedule can be typed, and is never marked on the way" (
-  schedule: Schedule,
-  has_to: Bool,
-) {
+test "any schedule can be typed, and is never marked on the way" (schedule: Hours, has_to: Bool) {
   joint = (if has_to { " to " } else { "-" }) + (if schedule.says_next { "next " } else { "" })
   line = typed(schedule.start) + joint + typed(schedule.end)
   expect parse(line) == schedule

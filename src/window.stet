@@ -1,6 +1,6 @@
-// One day's window: the schedule's two terms, turned into minutes at the aerodrome.
+// One day's window: the two terms of its hours, turned into minutes at the aerodrome.
 import ./reading
-import ./schedule { Offset, Schedule, Term }
+import ./schedule { Offset, Hours, Term }
 import ./sun { Occurrence, Position }
 import ./utc { Day, Minute }
 
@@ -54,22 +54,16 @@ pub spec fn is_on_day(term: Term, position: Position, day: Int, minute: Int) -> 
 }
 
 // Between a clock time and a sun term, the end is the first one after this.
-spec fn end_comes_after(schedule: Schedule, start: Int) -> Int {
-  if schedule.says_next { start } else { start - 360 }
+spec fn end_comes_after(hours: Hours, start: Int) -> Int {
+  if hours.says_next { start } else { start - 360 }
 }
 
 // From `start`, the event of the local solar day `last` is the one that ends the window of `day`.
-spec fn is_end_day(
-  schedule: Schedule,
-  position: Position,
-  day: Int,
-  start: Int,
-  last: Day,
-) -> Bool {
-  match (schedule.start, schedule.end) {
+spec fn is_end_day(hours: Hours, position: Position, day: Int, start: Int, last: Day) -> Bool {
+  match (hours.start, hours.end) {
     (_, :clock(_)) => false
     (:clock(_), :sun(event, offset)) => {
-      after = end_comes_after(schedule, start)
+      after = end_comes_after(hours, start)
       sun.occurrence(position, event, last) returns _
         and sun.occurrence(position, event, last).minute + offset > after
         and every earlier: Day {
@@ -80,117 +74,116 @@ spec fn is_end_day(
     }
     (:sun(:sunrise, _), :sun(:sunset, _)) => last == day
     (:sun(:sunset, _), :sun(:sunrise, _)) => last == day + 1
-    else => last == if schedule.says_next { day + 1 } else { day }
+    else => last == if hours.says_next { day + 1 } else { day }
   }
 }
 
 // The end is the one that goes with `start`, and not another day's.
-spec fn is_paired(schedule: Schedule, position: Position, day: Int, start: Int, end: Int) -> Bool {
-  after = end_comes_after(schedule, start)
-  match (schedule.start, schedule.end) {
-    (:clock(_), :clock(_)) => if schedule.says_next {
+spec fn is_paired(hours: Hours, position: Position, day: Int, start: Int, end: Int) -> Bool {
+  after = end_comes_after(hours, start)
+  match (hours.start, hours.end) {
+    (:clock(_), :clock(_)) => if hours.says_next {
       start < end <= start + 1440
     } else {
       start <= end < start + 1440
     }
     (:sun(_, _), :clock(_)) => after < end <= after + 1440
-    (_, :sun(_, _)) => (schedule.start is :sun(_, _) or after < end) and any last: Day {
-      is_end_day(schedule, position, day, start, last)
-        and is_on_day(schedule.end, position, last, end)
+    (_, :sun(_, _)) => (hours.start is :sun(_, _) or after < end) and any last: Day {
+      is_end_day(hours, position, day, start, last) and is_on_day(hours.end, position, last, end)
     }
   }
 }
 
-// These are the two times that the schedule asks for on `day`.
-spec fn asks_for(schedule: Schedule, position: Position, day: Int, start: Int, end: Int) -> Bool {
-  is_time_of(schedule.start, position, start)
-    and is_time_of(schedule.end, position, end)
-    and is_on_day(schedule.start, position, day, start)
-    and is_paired(schedule, position, day, start, end)
+// These are the two times that the hours ask for on `day`.
+spec fn asks_for(hours: Hours, position: Position, day: Int, start: Int, end: Int) -> Bool {
+  is_time_of(hours.start, position, start)
+    and is_time_of(hours.end, position, end)
+    and is_on_day(hours.start, position, day, start)
+    and is_paired(hours, position, day, start, end)
 }
 
-pub spec fn Window.is_for(self, schedule: Schedule, position: Position, day: Int) -> Bool {
-  asks_for(schedule, position, day, @start, @end)
+pub spec fn Window.is_for(self, hours: Hours, position: Position, day: Int) -> Bool {
+  asks_for(hours, position, day, @start, @end)
 }
 
 spec fn needs(term: Term, event: sun.Event) -> Bool { term is :sun(used, _) and used == event }
 
-// What the problem says of the schedule on `day` is true.
-pub spec fn Problem.is_real(self, schedule: Schedule, position: Position, day: Int) -> Bool {
+// What the problem says of the hours on `day` is true.
+pub spec fn Problem.is_real(self, hours: Hours, position: Position, day: Int) -> Bool {
   match self {
-    :no_event(date, event, why) => (needs(schedule.start, event)
+    :no_event(date, event, why) => (needs(hours.start, event)
         and sun.is_lacking(position, event, day, date, why))
-      or (needs(schedule.end, event) and any last: Day {
-        is_end_day(schedule, position, day, nominal_start(position, schedule, day), last)
+      or (needs(hours.end, event) and any last: Day {
+        is_end_day(hours, position, day, nominal_start(position, hours, day), last)
           and sun.is_lacking(position, event, last, date, why)
       })
-    :not_after_start(start, end) => asks_for(schedule, position, day, start, end) and end <= start
-    :too_long(start, end) => asks_for(schedule, position, day, start, end) and end >= start + 1440
+    :not_after_start(start, end) => asks_for(hours, position, day, start, end) and end <= start
+    :too_long(start, end) => asks_for(hours, position, day, start, end) and end >= start + 1440
   }
 }
 
-// Returns the window of `day`, which is a UTC date if the schedule starts at a clock time, and
+// Returns the window of `day`, which is a UTC date if the hours start at a clock time, and
 // otherwise a local solar day.
-pub fn on_day(position: Position, schedule: Schedule, day: Day) -> Window {
-  claim if succeeds { result.is_for(schedule, position, day) }
-  claim if succeeds { result.start == nominal_start(position, schedule, day) }
-  claim if succeeds { result.end == nominal_end(position, schedule, day) }
-  claim if succeeds and schedule.start is :sun(event, _) {
+pub fn on_day(position: Position, hours: Hours, day: Day) -> Window {
+  claim if succeeds { result.is_for(hours, position, day) }
+  claim if succeeds { result.start == nominal_start(position, hours, day) }
+  claim if succeeds { result.end == nominal_end(position, hours, day) }
+  claim if succeeds and hours.start is :sun(event, _) {
     sun.occurrence(position, event, day).missing is none
   }
 
-  claim if fails problem { problem.is_real(schedule, position, day) }
+  claim if fails problem { problem.is_real(hours, position, day) }
 
   // With a clock time at either end, NEXT always gives an end that's after the start.
   claim if fails Problem.not_after_start(_, _) {
-    not schedule.says_next or (schedule.start is :sun(_, _) and schedule.end is :sun(_, _))
+    not hours.says_next or (hours.start is :sun(_, _) and hours.end is :sun(_, _))
   }
 
   // From a clock time, it doesn't run past another day's event, or stretch one that has closed up.
-  claim if succeeds and schedule.start is :clock(_) and schedule.end is :sun(event, offset) {
+  claim if succeeds and hours.start is :clock(_) and hours.end is :sun(event, offset) {
     every other: Day {
       if sun.occurrence(position, event, other) returns found {
-        not (end_comes_after(schedule, result.start) < found.minute + offset < result.end)
+        not (end_comes_after(hours, result.start) < found.minute + offset < result.end)
       }
     }
   }
 
-  start = time_of(position, schedule.start, day)
-  end = time_of(position, schedule.end, end_day(position, schedule, day, start))
-  prove asks_for(schedule, position, day, start, end)
+  start = time_of(position, hours.start, day)
+  end = time_of(position, hours.end, end_day(position, hours, day, start))
+  prove asks_for(hours, position, day, start, end)
   Window(start, end)
 }
 
 // Returns where `on_day` starts its window, or about where it would if the sun's event is missing.
-pub fn nominal_start(position: Position, schedule: Schedule, day: Day) -> Minute {
-  claim is_on_day(schedule.start, position, day, result)
+pub fn nominal_start(position: Position, hours: Hours, day: Day) -> Minute {
+  claim is_on_day(hours.start, position, day, result)
 
-  nominal_time(position, schedule.start, day)
+  nominal_time(position, hours.start, day)
 }
 
 // Returns where `on_day` ends its window, or where it would if the window can't be made.
-pub fn nominal_end(position: Position, schedule: Schedule, day: Day) -> Minute {
-  claim is_paired(schedule, position, day, nominal_start(position, schedule, day), result)
-  claim if schedule.end is :clock(clock) { result.floor_mod(1440) == clock }
-  claim if schedule.end is :sun(event, offset) {
+pub fn nominal_end(position: Position, hours: Hours, day: Day) -> Minute {
+  claim is_paired(hours, position, day, nominal_start(position, hours, day), result)
+  claim if hours.end is :clock(clock) { result.floor_mod(1440) == clock }
+  claim if hours.end is :sun(event, offset) {
     any last: Day {
-      is_end_day(schedule, position, day, nominal_start(position, schedule, day), last)
+      is_end_day(hours, position, day, nominal_start(position, hours, day), last)
         and sun.occurrence(position, event, last) returns _
         and result == sun.occurrence(position, event, last).minute + offset
     }
   }
 
-  start = nominal_start(position, schedule, day)
-  nominal_time(position, schedule.end, end_day(position, schedule, day, start))
+  start = nominal_start(position, hours, day)
+  nominal_time(position, hours.end, end_day(position, hours, day, start))
 }
 
 // Returns the day whose clock time, sunrise or sunset ends the window of `day`.
-fn end_day(position: Position, schedule: Schedule, day: Day, start: Minute) -> Day {
-  claim if schedule.end is :sun(_, _) { is_end_day(schedule, position, day, start, result) }
+fn end_day(position: Position, hours: Hours, day: Day, start: Minute) -> Day {
+  claim if hours.end is :sun(_, _) { is_end_day(hours, position, day, start, result) }
 
-  leeway = if schedule.says_next { 0 } else { leeway_minutes }
-  match (schedule.start, schedule.end) {
-    (:clock(from), :clock(to)) => if from == to and not schedule.says_next {
+  leeway = if hours.says_next { 0 } else { leeway_minutes }
+  match (hours.start, hours.end) {
+    (:clock(from), :clock(to)) => if from == to and not hours.says_next {
       day
     } else {
       utc.day_of(utc.next_at(to, start))
@@ -198,7 +191,7 @@ fn end_day(position: Position, schedule: Schedule, day: Day, start: Minute) -> D
     (:sun(_, _), :clock(to)) => utc.day_of(utc.next_at(to, start - leeway))
     (:clock(_), :sun(event, offset)) => first_day_after(position, event, offset, start - leeway)
     (:sun(from, _), :sun(event, _)) => {
-      is_overnight = if from == event { schedule.says_next } else { from is :sunset }
+      is_overnight = if from == event { hours.says_next } else { from is :sunset }
       if is_overnight { day + 1 } else { day }
     }
   }

@@ -87,7 +87,7 @@ test "between a clock time and the sun, a window ends at the first chance" (
   position = place.position()
   terms: (Term, Term) = (:clock(clock), :sun(event, offset))
   (start, end) = if starts_at_clock { terms } else { (terms.1, terms.0) }
-  window = on_day(position, Schedule { start, end, says_next }, on) catch problem {
+  window = on_day(position, Hours { start, end, says_next }, on) catch problem {
     is_justified = match problem {
       :no_event(_, _, _) => place.north.abs() >= 65
       :not_after_start(from, to) => not says_next and from - 360 < to <= from
