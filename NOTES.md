@@ -76,8 +76,8 @@
   order typed. All dates are UTC, and may be before the validity. The exception is a window from the
   date before that can't be made: it's named only if nothing else is wrong. So if no window starts
   in the validity at all, that's what the refusal says.
-- Where drift starts one typed window twice in a row on the first date, and both end before the
-  validity starts, the refusal names the second.
+- If a schedule has just one window, which drift starts twice on the first date, and both have ended
+  by the validity's start, the refusal names the second.
 - A refusal for an overlap gives the date and times of both windows, the earlier first. The fault
   belongs to the later window, and comes after that window's other faults. A window that's given
   twice overlaps itself.

@@ -1,7 +1,7 @@
 // A schedule's windows over a whole validity, or the reason why it's refused.
-import ./schedule { Hours }
+import ./schedule { Hours, Schedule }
 import ./sun { Position }
-import ./utc { Day }
+import ./utc { Day, Minute }
 import ./validity { Validity }
 import ./window { Window }
 
@@ -19,85 +19,106 @@ pub type Draft { pub readonly validity: Validity, pub readonly windows: List<Win
 
 pub type Refusal =
   | outside(Window)
-  | bad_window(window.Problem)
+  | bad_window(hours: Hours, problem: window.Problem)
   | overlap(earlier: Window, later: Window)
   | no_windows
 
 // A day is due a window if that would start on a UTC date that the validity touches. Far enough
 // east, a day's sun rises on the UTC date before. So one of the validity's own days is also due if
 // its window starts earlier and runs into the validity.
-spec fn is_due(position: Position, validity: Validity, schedule: Hours, day: Day) -> Bool {
+spec fn is_due(position: Position, validity: Validity, hours: Hours, day: Day) -> Bool {
   from = validity.start.floor_div(1440) * 1440
   until = validity.end.ceil_div(1440) * 1440
-  window.nominal_start(position, schedule, day) returns _
-    and window.nominal_start(position, schedule, day) < until
-    and (from <= window.nominal_start(position, schedule, day)
+  window.nominal_start(position, hours, day) returns _
+    and window.nominal_start(position, hours, day) < until
+    and (from <= window.nominal_start(position, hours, day)
       or (from <= day * 1440
-        and window.on_day(position, schedule, day) returns found
+        and window.on_day(position, hours, day) returns found
         and found.end > validity.start))
 }
 
 // One of the validity's own days has a window that would start earlier and run into the validity.
 // If that window can't be made, the day isn't due, but it's refused all the same.
-spec fn is_early(position: Position, validity: Validity, schedule: Hours, day: Day) -> Bool {
+spec fn is_early(position: Position, validity: Validity, hours: Hours, day: Day) -> Bool {
   from = validity.start.floor_div(1440) * 1440
-  window.nominal_start(position, schedule, day) returns _
-    and window.nominal_start(position, schedule, day) < from <= day * 1440
-    and window.nominal_end(position, schedule, day) returns _
-    and window.nominal_end(position, schedule, day) > validity.start
+  window.nominal_start(position, hours, day) returns _
+    and window.nominal_start(position, hours, day) < from <= day * 1440
+    and window.nominal_end(position, hours, day) returns _
+    and window.nominal_end(position, hours, day) > validity.start
 }
 
 spec fn is_same_date(a: Int, b: Int) -> Bool { a.floor_div(1440) == b.floor_div(1440) }
 
+// The window is the one that the shift at this place in the schedule asks for, on a day that's due.
+spec fn is_asked_for(
+  position: Position,
+  validity: Validity,
+  schedule: Schedule,
+  shift: Size,
+  asked: Window,
+) -> Bool {
+  shift < schedule.shifts.size and any day: Day {
+    hours = schedule.shifts[shift].hours
+    is_due(position, validity, hours, day)
+      and asked.is_for(hours, position, day)
+      and window.on_day(position, hours, day) returns found
+      and found == asked
+  }
+}
+
 // Returns the windows in order, or fails for the earliest one that can't be allowed. An early day
 // whose window can't be made is the last fault to be named, as its date may be before the validity.
-pub fn plan(position: Position, validity: Validity, schedule: Hours) -> Draft {
+pub fn plan(position: Position, validity: Validity, schedule: Schedule) -> Draft {
   claim if succeeds { result.validity == validity }
 
   // Each window is the one that was asked for on some day, so none is trimmed to fit.
   claim if succeeds {
     every each in result.windows {
-      any day: Day {
-        each.is_for(schedule, position, day)
-          and window.on_day(position, schedule, day) returns found
-          and found == each
-      }
+      any shift: Size { is_asked_for(position, validity, schedule, shift, each) }
     }
   }
 
   // Of all the days there are, each that's due has its window. The only ones that may be left out
   // are wholly outside the validity, on a date that another window uses.
   claim if succeeds {
-    every day: Day {
-      if is_due(position, validity, schedule, day) {
-        start = window.nominal_start(position, schedule, day)
-        (any each in result.windows {
-          each.start == start and each.is_for(schedule, position, day)
-        })
-          or (start >= validity.end
-            and any each in result.windows { is_same_date(each.end, start) })
-          or (window.on_day(position, schedule, day) returns early
-            and early.end <= validity.start
-            and any each in result.windows { is_same_date(each.start, start) })
+    every shift in schedule.shifts {
+      every day: Day {
+        if is_due(position, validity, shift.hours, day) {
+          start = window.nominal_start(position, shift.hours, day)
+          (any each in result.windows {
+            each.start == start and each.is_for(shift.hours, position, day)
+          })
+            or (start >= validity.end
+              and any each in result.windows { is_same_date(each.end, start) })
+            or (window.on_day(position, shift.hours, day) returns early
+              and early.end <= validity.start
+              and any each in result.windows { is_same_date(each.start, start) })
+        }
       }
     }
   }
 
   // Whatever the rule on days, a start that comes while the notice is valid is never passed over,
   // and nor is a sunrise or a sunset that's missing then.
-  claim if succeeds and schedule.start is :clock(clock) {
-    every minute in validity.start..validity.end {
-      if minute.floor_mod(1440) == clock {
-        any each in result.windows { each.start == minute }
+  claim if succeeds {
+    every shift in schedule.shifts {
+      every minute in validity.start..validity.end {
+        if shift.hours.start is :clock(clock) and minute.floor_mod(1440) == clock {
+          any each in result.windows { each.start == minute }
+        }
       }
     }
   }
 
-  claim if succeeds and schedule.start is :sun(event, offset) {
-    every day: Day {
-      if sun.occurrence(position, event, day) returns found
-          and validity.start <= found.minute + offset < validity.end {
-        found.missing is none and any each in result.windows { each.start == found.minute + offset }
+  claim if succeeds {
+    every shift in schedule.shifts {
+      every day: Day {
+        if shift.hours.start is :sun(event, offset)
+            and sun.occurrence(position, event, day) returns found
+            and validity.start <= found.minute + offset < validity.end {
+          found.missing is none
+            and any each in result.windows { each.start == found.minute + offset }
+        }
       }
     }
   }
@@ -105,63 +126,150 @@ pub fn plan(position: Position, validity: Validity, schedule: Hours) -> Draft {
   // None of the validity's own days loses a window that would reach into the validity, whether or
   // not that window can be made.
   claim if succeeds {
-    every day in validity.start.floor_div(1440)..validity.end.ceil_div(1440) {
-      if window.nominal_start(position, schedule, day) returns start
-          and window.nominal_end(position, schedule, day) returns end
-          and start < validity.end
-          and end > validity.start {
-        any each in result.windows { each.start == start and each.end == end }
+    every shift in schedule.shifts {
+      every day in validity.start.floor_div(1440)..validity.end.ceil_div(1440) {
+        if window.nominal_start(position, shift.hours, day) returns start
+            and window.nominal_end(position, shift.hours, day) returns end
+            and start < validity.end
+            and end > validity.start {
+          any each in result.windows { each.start == start and each.end == end }
+        }
       }
     }
   }
 
   // A refusal is true of a day that's due, or early.
   claim if fails Refusal.outside(each) {
-    (any day: Day {
-      each.is_for(schedule, position, day) and is_due(position, validity, schedule, day)
-    }) and (each.start < validity.start or each.end > validity.end)
+    (any shift: Size { is_asked_for(position, validity, schedule, shift, each) })
+      and (each.start < validity.start or each.end > validity.end)
   }
 
-  claim if fails Refusal.bad_window(problem) {
-    any day: Day {
-      problem.is_real(schedule, position, day)
-        and (is_due(position, validity, schedule, day)
-          or is_early(position, validity, schedule, day))
+  claim if fails Refusal.bad_window(hours, problem) {
+    any shift in schedule.shifts {
+      shift.hours == hours and any day: Day {
+        problem.is_real(hours, position, day)
+          and (is_due(position, validity, hours, day) or is_early(position, validity, hours, day))
+      }
     }
   }
 
+  // Two that start together are from different shifts, so no window is said to overlap itself
+  // unless it was typed twice.
   claim if fails Refusal.overlap(earlier, later) {
-    earlier.start < later.start < earlier.end
-      and (any day: Day {
-        earlier.is_for(schedule, position, day) and is_due(position, validity, schedule, day)
-      })
-      and any day: Day {
-        later.is_for(schedule, position, day) and is_due(position, validity, schedule, day)
+    earlier.start <= later.start < earlier.end and any first: Size {
+      is_asked_for(position, validity, schedule, first, earlier) and any second: Size {
+        is_asked_for(position, validity, schedule, second, later)
+          and (earlier.start < later.start or first < second)
       }
+    }
   }
 
   claim if fails Refusal.no_windows {
-    every day: Day { not is_due(position, validity, schedule, day) }
+    every shift in schedule.shifts {
+      every day: Day { not is_due(position, validity, shift.hours, day) }
+    }
   }
 
+  slots = slots_of(position, validity, schedule)
+  due = slots.filter(slot => not slot.is_lost(position, validity))
+  windows = windows_of(position, validity, without_past(position, validity, schedule, due))
+  if windows.is_empty() { fail Refusal.no_windows }
+  for slot in slots {
+    if slot.date() < validity.first_day() { _ = slot.window(position) }
+  }
+
+  Draft { validity, windows }
+}
+
+// One shift on one day, with the minute when its window would start. `shift` is the shift's place
+// in the schedule.
+data Slot { shift: Size, hours: Hours, day: Day, start: Minute }
+
+fn Slot.date(self) -> Day { utc.day_of(@start) }
+
+fn Slot.window(self, position: Position) -> Window {
+  window.on_day(position, @hours, @day) catch problem { fail Refusal.bad_window(@hours, problem) }
+}
+
+// Returns none if the window can't be made. If it's due, it's then kept to be refused.
+fn Slot.end(self, position: Position) -> Minute? {
+  found = window.on_day(position, @hours, @day) catch _ { return none }
+  found.end
+}
+
+// Its day is early, and its window can't be made.
+fn Slot.is_lost(self, position: Position, validity: Validity) -> Bool {
+  @date() < validity.first_day() and @end(position) is none
+}
+
+// Its window has ended by the validity's start.
+fn Slot.is_past(self, position: Position, validity: Validity) -> Bool {
+  @start < validity.start and @end(position) is some(end) and end <= validity.start
+}
+
+// With its offset, a sun term is never this many dates from its solar day.
+const search_days = 3
+
+// Returns a slot for each shift's days that are due or early, in order of their starts. Where the
+// sun rises or sets near midnight UTC, a shift can start twice on a date, or not at all.
+fn slots_of(position: Position, validity: Validity, schedule: Schedule) -> List<Slot> {
+  first_date = validity.first_day()
+  last_date = validity.last_day()
+  var slots = List<Slot>()
+  for at, shift in schedule.shifts {
+    hours = shift.hours
+    for day in first_date - search_days..=last_date + search_days {
+      slot = Slot { shift: at, hours, day, start: window.nominal_start(position, hours, day) }
+      is_under_way = slot.date() < first_date <= day
+        and window.nominal_end(position, hours, day) > validity.start
+      if first_date <= slot.date() <= last_date or is_under_way { slots.push(slot) }
+    }
+  }
+
+  slots.sort_by(slot => (slot.start, slot.shift))
+  slots
+}
+
+// Leaves out the windows that have ended by the validity's start, if one that's kept uses its first
+// date. Otherwise they stay, and the first is refused.
+fn without_past(
+  position: Position,
+  validity: Validity,
+  schedule: Schedule,
+  slots: [Slot],
+) -> List<Slot> {
+  is_date_used = slots.any(
+    slot => slot.date() == validity.first_day()
+      and slot.start < validity.end
+      and not slot.is_past(position, validity)
+  )
+  if is_date_used {
+    return slots.filter(slot => not slot.is_past(position, validity))
+  }
+
+  // If a schedule's only shift has started twice on that date, it's the second that's refused.
+  if schedule.shifts.size == 1
+      and slots is [first, second, ..]
+      and first.is_past(position, validity)
+      and second.is_past(position, validity) {
+    return copy slots[1..]
+  }
+
+  copy slots
+}
+
+// Makes the slots' windows, or fails for the first that can't be allowed. Those that start once the
+// validity has ended are left out, if the last that's kept uses their date.
+fn windows_of(position: Position, validity: Validity, slots: [Slot]) -> List<Window> {
   var windows = List<Window>()
-  days = scheduled_days(position, validity, schedule)
-  for at, day in days {
-    invariant windows.size == at
-    invariant every i, each in windows {
-      each.is_for(schedule, position, days[i])
-        and each.start == window.nominal_start(position, schedule, days[i])
-        and window.on_day(position, schedule, days[i]) returns _
-        and each == window.on_day(position, schedule, days[i])
-        and validity.start <= each.start
-        and each.end <= validity.end
+  for slot in slots {
+    if slot.start >= validity.end
+        and windows.last() is some(previous)
+        and utc.day_of(previous.end) == validity.last_day() {
+      break
     }
 
-    invariant every j in 0..windows.size {
-      every i in 0..j { windows[i].end <= windows[j].start }
-    }
-
-    found = window_of(position, schedule, day)
+    found = slot.window(position)
     if found.start < validity.start or found.end > validity.end { fail Refusal.outside(found) }
     if windows.last() is some(previous) and found.start < previous.end {
       fail Refusal.overlap(previous, found)
@@ -170,138 +278,7 @@ pub fn plan(position: Position, validity: Validity, schedule: Hours) -> Draft {
     windows.push(found)
   }
 
-  // A start inside the validity is on a day that's due, and that can't be left out.
-  prove if schedule.start is :clock(clock) {
-    every minute in validity.start..validity.end {
-      if minute.floor_mod(1440) == clock {
-        is_due(position, validity, schedule, minute.floor_div(1440))
-          and window.nominal_start(position, schedule, minute.floor_div(1440)) == minute
-          and days.has(minute.floor_div(1440))
-      }
-    }
-  }
-
-  prove if schedule.start is :sun(event, offset) {
-    every day: Day {
-      if sun.occurrence(position, event, day) returns found
-          and validity.start <= found.minute + offset < validity.end {
-        is_due(position, validity, schedule, day)
-          and window.nominal_start(position, schedule, day) == found.minute + offset
-          and days.has(day)
-      }
-    }
-  }
-
-  if windows.is_empty() { fail Refusal.no_windows }
-  check_early_days(position, validity, schedule)
-  Draft { validity, windows }
-}
-
-// Fails for the first early day whose window can't be made.
-fn check_early_days(position: Position, validity: Validity, schedule: Hours) {
-  claim if succeeds {
-    every day: Day {
-      if is_early(position, validity, schedule, day) { is_due(position, validity, schedule, day) }
-    }
-  }
-
-  claim if fails refusal {
-    refusal is :bad_window(problem) and any day: Day {
-      problem.is_real(schedule, position, day) and is_early(position, validity, schedule, day)
-    }
-  }
-
-  first_date = validity.first_day()
-  for day in first_date..first_date + search_days {
-    if utc.day_of(window.nominal_start(position, schedule, day)) < first_date
-        and window.nominal_end(position, schedule, day) > validity.start {
-      _ = window_of(position, schedule, day)
-    }
-  }
-}
-
-fn window_of(position: Position, schedule: Hours, day: Day) -> Window {
-  window.on_day(position, schedule, day) catch problem { fail Refusal.bad_window(problem) }
-}
-
-// With its offset, a sun term is never this many dates from its solar day.
-const search_days = 3
-
-spec fn is_rising(days: [Day]) -> Bool {
-  every j in 0..days.size {
-    every i in 0..j { days[i] < days[j] }
-  }
-}
-
-// Returns the days that are due. Where the sun rises or sets near midnight UTC, a date can have two
-// windows, or none.
-fn due_days(position: Position, validity: Validity, schedule: Hours) -> List<Day> {
-  claim is_rising(result)
-  claim every day in result { is_due(position, validity, schedule, day) }
-
-  claim every day: Day {
-    if is_due(position, validity, schedule, day) { result.has(day) }
-  }
-
-  first_date = validity.first_day()
-  last_date = validity.last_day()
-  var days = List<Day>()
-  for day in first_date - search_days..=last_date + search_days {
-    date = utc.day_of(window.nominal_start(position, schedule, day))
-    is_under_way = date < first_date <= day
-      and end_of(position, schedule, day) is some(end)
-      and end > validity.start
-    if first_date <= date <= last_date or is_under_way { days.push(day) }
-  }
-
-  days
-}
-
-// Returns the days that are due, less any whose window is wholly outside the validity on a date
-// that its neighbor already uses.
-fn scheduled_days(position: Position, validity: Validity, schedule: Hours) -> List<Day> {
-  claim is_rising(result)
-  claim every day in result { is_due(position, validity, schedule, day) }
-
-  claim every day: Day {
-    if is_due(position, validity, schedule, day) {
-      start = window.nominal_start(position, schedule, day)
-      result.has(day)
-        or (start >= validity.end
-          and result.last() is some(last)
-          and end_of(position, schedule, last) is some(end)
-          and end.floor_div(1440) >= start.floor_div(1440))
-        or (end_of(position, schedule, day) is some(end)
-          and end <= validity.start
-          and result.first() is some(first)
-          and is_same_date(window.nominal_start(position, schedule, first), validity.start))
-    }
-  }
-
-  var days = due_days(position, validity, schedule)
-
-  // The last date can have two such windows.
-  while days is [.., previous, last]
-      and window.nominal_start(position, schedule, last) >= validity.end
-      and end_of(position, schedule, previous) is some(end)
-      and utc.day_of(end) >= validity.last_day() {
-    _ = days.pop()
-  }
-
-  if days is [first, second, ..]
-      and utc.day_of(window.nominal_start(position, schedule, second)) == validity.first_day()
-      and end_of(position, schedule, first) is some(end)
-      and end <= validity.start {
-    _ = days.remove(0)
-  }
-
-  days
-}
-
-// Returns none if the day has no valid window. If it's due, it's then kept for `plan` to refuse.
-fn end_of(position: Position, schedule: Hours, day: Day) -> utc.Minute? {
-  found = window.on_day(position, schedule, day) catch _ { return none }
-  found.end
+  windows
 }
 
 pub fn Refusal.message(self, validity: Validity) -> Text {
@@ -315,12 +292,12 @@ pub fn Refusal.message(self, validity: Validity) -> Text {
 
       "The window of {utc.date(found.day())}, {found.clock_range()}, {limit}."
     }
-    :bad_window(:no_event(day, event, why)) =>
+    :bad_window(_, :no_event(day, event, why)) =>
       "There's no {event.name} on {utc.date(day)}: {why.description}."
-    :bad_window(:not_after_start(start, end)) =>
+    :bad_window(_, :not_after_start(start, end)) =>
       "The window of {utc.date(utc.day_of(start))} wouldn't end after it starts: it would run from "
         + "{utc.format(start)} to {utc.format(end)}."
-    :bad_window(:too_long(start, end)) =>
+    :bad_window(_, :too_long(start, end)) =>
       "The window of {utc.date(utc.day_of(start))} would last 24 hours or more: it would run from "
         + "{utc.format(start)} to {utc.format(end)}."
     :overlap(earlier, later) =>

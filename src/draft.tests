@@ -1,6 +1,7 @@
 import ./catalog
 import ./samples { NoticeDay, between, dhaka, london, sydney, tromso }
 import ./utc { ClockTime }
+import ./validity { NoticeTime }
 
 // Returns each window as its day of the month and its times, or else the refusal.
 fn outcome(position: Position, from: Str, until: Str, line: Str) -> Text {
@@ -146,6 +147,50 @@ test "both of the last date's windows may be left out" {
   expect outcome(london, "2703100000", "2703110001", "SR-385 to next SR-386") == "10 0003-0000"
 }
 
+test "if both of a lone window's starts on the first date are past, the second is named" {
+  expect outcome(london, "2703112359", "2703122359", "SR-386-SR-385")
+    == "The window of 2027-03-11, 2358-2359, starts before the validity does, at 2027-03-11 2359."
+}
+
+test "a day's windows are put in order, and those that touch stay separate" {
+  expect outcome(london, "2703010000", "2703022359", "1200-1700 0800-1200")
+    == "1 0800-1200, 1 1200-1700, 2 0800-1200, 2 1200-1700"
+}
+
+test "windows that start together overlap, in the order typed" {
+  expect outcome(london, "2703010000", "2703012359", "0800-1200 0800-0900")
+    == "The window of 2027-03-01, 0800-1200, and that of 2027-03-01, 0800-0900, overlap."
+  expect outcome(london, "2703010000", "2703012359", "0800-1200 0800-1200")
+    == "The window of 2027-03-01, 0800-1200, and that of 2027-03-01, 0800-1200, overlap."
+}
+
+test "any number of windows may be left out on a first or last date that another uses" {
+  line = "0600-0700 0800-0900 1200-1300 1500-1600 1700-1800"
+  expect outcome(london, "2703011000", "2703011400", line) == "1 1200-1300"
+  expect outcome(london, "2703011700", "2703020700", line) == "1 1700-1800, 2 0600-0700"
+  expect outcome(london, "2703012200", "2703020600", "2200-0600 0800-0900 1000-1100")
+    == "1 2200-0600"
+}
+
+test "a window that's partly outside isn't left out, and nor are all of a date's" {
+  line = "0800-1200 1300-1700"
+  expect outcome(london, "2703011100", "2703031200", line)
+    == "The window of 2027-03-01, 0800-1200, starts before the validity does, at 2027-03-01 1100."
+  expect outcome(london, "2703011400", "2703031200", line)
+    .starts_with("The window of 2027-03-01, 1300-1700, starts before")
+  expect outcome(london, "2703011800", "2703031200", line)
+    .starts_with("The window of 2027-03-01, 0800-1200, starts before")
+  expect outcome(london, "2703011210", "2703011250", line)
+    .starts_with("The window of 2027-03-01, 0800-1200, starts before")
+  expect outcome(london, "2703010000", "2703030700", line)
+    .starts_with("The window of 2027-03-03, 0800-1200, ends after")
+}
+
+test "a first date's window that can't be made is refused, even if it would have ended" {
+  expect outcome(tromso, "2712101300", "2712101700", "SR-1200 1300-1700")
+    == "There's no sunrise on 2027-12-10: the sun stays down."
+}
+
 type Length = Int where 1 <= it <= 8 * 1440
 
 // Tries every minute of the validity's dates as a start, as NOTES.md words the rule.
@@ -169,7 +214,7 @@ test "clock times match a slow model" (
   }
 
   fits = duration > 0 and expected.all(((opens, closes)) => start <= opens and closes <= end)
-  daily = Hours { start: :clock(from), end: :clock(to) }
+  daily = samples.every_day(Hours { start: :clock(from), end: :clock(to) })
   drafted = plan(london, Validity { start, end }, daily) catch _ {
     expect not fits
     return
@@ -178,21 +223,21 @@ test "clock times match a slow model" (
   expect fits and drafted.windows.map(each => (each.start, each.end)) == expected
 }
 
-type Shift = Int where -999 <= it <= 998
+type StartOffset = Int where -999 <= it <= 998
 
 // Looks at every minute, so it shares none of the search for days.
 test "each sunrise or sunset in the validity starts a window, anywhere" (
   place: samples.Place,
   first: NoticeDay,
   event: sun.Event,
-  offset: Shift,
+  offset: StartOffset,
 ) {
   position = place.position()
   end = validity.NoticeTime.of((first + 3) * 1440) else return
   period = Validity { start: first * 1440, end }
-  daily = Hours { start: :sun(event, offset), end: :sun(event, offset + 1) }
+  daily = samples.every_day(Hours { start: :sun(event, offset), end: :sun(event, offset + 1) })
   drafted = plan(position, period, daily) catch refusal {
-    expect refusal is :bad_window(:no_event(_, _, _)) and place.north.abs() >= 65
+    expect refusal is :bad_window(_, :no_event(_, _, _)) and place.north.abs() >= 65
     return
   }
 
@@ -215,11 +260,11 @@ type Verdict =
   | overlap(Int, Int)
   | no_windows
 
-fn verdict(position: Position, period: Validity, daily: Hours) -> Verdict {
-  drafted = plan(position, period, daily) catch refusal {
+fn verdict(position: Position, period: Validity, typed: Schedule) -> Verdict {
+  drafted = plan(position, period, typed) catch refusal {
     return match refusal {
       :outside(found) => :outside(found.start)
-      :bad_window(problem) => :bad_window(date_named(problem))
+      :bad_window(_, problem) => :bad_window(date_named(problem))
       :overlap(earlier, later) => :overlap(earlier.start, later.start)
       :no_windows => :no_windows
     }
@@ -235,64 +280,91 @@ fn date_named(problem: window.Problem) -> Day {
   }
 }
 
-// The rule in NOTES.md on which days get a window, with none of `scheduled_days`. It looks at a
-// week more on each side, and may leave out any window, and not just the first or the last.
-fn model(position: Position, period: Validity, daily: Hours) -> Verdict {
+// A window that's asked for. `end` is none if it can't be made, and `named` is then the date that
+// its refusal names.
+data Asked { start: Int, end: Int?, named: Day = 0 }
+
+fn asked_on(position: Position, hours: Hours, day: Day) -> Asked {
+  start = window.nominal_start(position, hours, day)
+  found = window.on_day(position, hours, day) catch problem {
+    return Asked { start, end: none, named: date_named(problem) }
+  }
+
+  Asked { start, end: found.end }
+}
+
+fn Asked.is_outside(self, period: Validity) -> Bool {
+  @start >= period.end or (@end is some(end) and end <= period.start)
+}
+
+fn Asked.uses(self, date: Day) -> Bool {
+  @start / 1440 == date or (@end is some(end) and end / 1440 == date)
+}
+
+// The rules in NOTES.md on which days get a window, with none of the slots. It looks at a week more
+// on each side, and may leave out any window, and not just the first or the last.
+fn model(position: Position, period: Validity, typed: Schedule) -> Verdict {
   dates = (period.start / 1440, (period.end - 1) / 1440)
-  var due = List<(Day, Int)>(), lost = List<Day>()
-  for day in dates.0 - 7..dates.1 + 7 {
-    start = window.nominal_start(position, daily, day)
-    if dates.0 <= start / 1440 <= dates.1 { due.push((day, start)) }
-    if dates.0 <= day and start / 1440 < dates.0 {
-      found = window.on_day(position, daily, day) catch problem {
-        if window.nominal_end(position, daily, day) > period.start {
-          lost.push(date_named(problem))
-        }
-
-        continue
-      }
-
-      if found.end > period.start { return :outside(start) }
+  var due = List<Asked>(), lost = List<Asked>()
+  for shift in typed.shifts {
+    for day in dates.0 - 7..dates.1 + 7 {
+      date = window.nominal_start(position, shift.hours, day) / 1440
+      reaches_in =
+        date < dates.0 <= day and window.nominal_end(position, shift.hours, day) > period.start
+      if not (dates.0 <= date <= dates.1 or reaches_in) { continue }
+      asked = asked_on(position, shift.hours, day)
+      if reaches_in and asked.end is none { lost.push(asked) } else { due.push(asked) }
     }
   }
 
   var kept = List<(Int, Int)>()
-  for (day, start) in due {
-    if start >= period.end and kept.any(((_, end)) => end / 1440 == start / 1440) { continue }
-    found = window.on_day(position, daily, day) catch problem {
-      return :bad_window(date_named(problem))
-    }
+  for asked in due.sorted_by(each => each.start) {
+    start = asked.start
+    is_date_used = due.any(other => not other.is_outside(period) and other.uses(start / 1440))
+    starts_again = typed.shifts.size == 1
+      and due.any(other => start < other.start < period.end and other.start / 1440 == start / 1440)
+    if asked.is_outside(period) and (is_date_used or starts_again) { continue }
 
-    has_heir = due.any(((_, other)) => start < other < period.end and other / 1440 == start / 1440)
-    if found.end <= period.start and has_heir { continue }
-    if start < period.start or found.end > period.end { return :outside(start) }
-    if kept.first_where(((_, end)) => end > start) is some((other, _)) {
+    end = asked.end else return :bad_window(asked.named)
+    if start < period.start or end > period.end { return :outside(start) }
+    if kept.first_where(((_, until)) => until > start) is some((other, _)) {
       return :overlap(other, start)
     }
 
-    kept.push((start, found.end))
+    kept.push((start, end))
   }
 
   if kept.is_empty() { return :no_windows }
-  if lost.min() is some(date) { :bad_window(date) } else { :accepted(kept) }
+  first_lost = lost.min_by(each => each.start) else return :accepted(kept)
+  :bad_window(first_lost.named)
 }
 
-// Tries every validity that begins and ends in these three dates at a midnight, a noon, or an end
-// of a window, or a minute from one.
-fn expect_edges_match_model(position: Position, first: Day, daily: Hours) {
-  var edges = List.filled_by(7, half => first * 1440 + half * 720)
-  for day in first - 3..first + 6 {
-    edges.push(window.nominal_start(position, daily, day))
-    edges.push(window.nominal_end(position, daily, day))
+// Returns the times in these dates that are a midnight, a noon, or an end of a window, or a minute
+// from one.
+fn edges_of(position: Position, first: Day, dates: Int, typed: Schedule) -> List<NoticeTime> {
+  var edges = List.filled_by(dates * 2 + 1, half => first * 1440 + half * 720)
+  for shift in typed.shifts {
+    for day in first - 3..first + dates + 3 {
+      edges.push(window.nominal_start(position, shift.hours, day))
+      edges.push(window.nominal_end(position, shift.hours, day))
+    }
   }
 
-  times = Set.of(edges.flat_map(edge => [edge - 1, edge, edge + 1]))
-    .filter(minute => first * 1440 <= minute <= (first + 3) * 1440)
-    .filter_map(minute => validity.NoticeTime.of(minute))
+  Set.of(edges.flat_map(edge => [edge - 1, edge, edge + 1]))
+    .filter(minute => first * 1440 <= minute <= (first + dates) * 1440)
+    .filter_map(minute => NoticeTime.of(minute))
+}
+
+fn expect_matches_model(position: Position, period: Validity, typed: Schedule) {
+  expect (period, verdict(position, period, typed)) == (period, model(position, period, typed))
+}
+
+// Tries every validity that begins and ends at an edge in these three dates.
+fn expect_edges_match_model(position: Position, first: Day, typed: Schedule) {
+  times = edges_of(position, first, 3, typed)
   for start in times {
     for end in times.filter(end => end > start) {
-      period = Validity { start, end }
-      expect (period, verdict(position, period, daily)) == (period, model(position, period, daily))
+      expect_matches_model(position, Validity { start, end }, typed)
     }
   }
 }
@@ -300,9 +372,9 @@ fn expect_edges_match_model(position: Position, first: Day, daily: Hours) {
 test "the first and last days match a model, anywhere" (
   place: samples.Place,
   first: NoticeDay,
-  daily: Hours,
+  hours: Hours,
 ) {
-  expect_edges_match_model(place.position(), first, daily)
+  expect_edges_match_model(place.position(), first, samples.every_day(hours))
 }
 
 test "they match it where a date has two starts or none, and where the sun stops rising or setting" {
@@ -325,6 +397,22 @@ test "they match it where a date has two starts or none, and where the sun stops
     (tromso, "2027-07-25", "SR-1200"),
     (tromso, "2027-01-13", "SR-700-SS"),
     (sydney, "2027-07-11", "SR to next SR"),
+    (london, "2027-03-10", "SR-385-SR-384"),
+  )
+  expect_edges_match_model(position, samples.day(first), schedule.parse(line))
+}
+
+test "they match it with several windows a day" {
+  (position, first, line) = each(
+    (london, "2027-03-01", "1300-1700 0800-1200 1200-1230"),
+    (london, "2027-03-01", "2200-0000 0600-0700 0800-0900"),
+    (london, "2027-03-10", "SR-385-SR-384 1200-1300"),
+    (london, "2027-03-10", "0500-0625 SR-1200"),
+    (dhaka, "2027-03-23", "SR-0600 0700-SS"),
+    (dhaka, "2027-10-21", "0700-SS SR-0600"),
+    (sydney, "2027-01-10", "SR-0200 0300-SS"),
+    (tromso, "2027-07-25", "SR-1200 SR-60-1200"),
+    (tromso, "2027-11-26", "SR-1200 1300-1400"),
   )
   expect_edges_match_model(position, samples.day(first), schedule.parse(line))
 }

@@ -4,7 +4,7 @@ import ./ask { Asker, Complaint, Span, say }
 import ./catalog { Aerodrome, Catalog }
 import ./draft { Draft }
 import ./report
-import ./schedule { Hours }
+import ./schedule { Hours, Schedule }
 import ./utc
 import ./validity { NoticeTime, Validity }
 
@@ -128,7 +128,7 @@ fn ask_end(edit asker: Asker, start: NoticeTime) -> Validity? {
   })
 }
 
-fn ask_schedule(edit asker: Asker) -> Hours? {
+fn ask_schedule(edit asker: Asker) -> Schedule? {
   ask_or_back(
     edit asker,
     "Daily schedule",
@@ -163,7 +163,7 @@ fn ask_until_approved(edit asker: Asker, place: Aerodrome, period: Validity) -> 
   loop {
     daily = try ask_schedule(edit asker)
     drafted = draft.plan(place.position(), period, daily) catch refusal {
-      say("Refused. {refusal.message(period)}\n{advice(refusal, daily)}")
+      say("Refused. {refusal.message(period)}\n{advice(refusal)}")
       continue
     }
 
@@ -197,9 +197,10 @@ fn review(edit asker: Asker, place: Aerodrome, drafted: Draft) -> Bool {
   is_approved(edit asker)
 }
 
-fn advice(refusal: draft.Refusal, daily: Hours) -> Str {
-  is_mixed = (daily.start is :clock(_)) != (daily.end is :clock(_))
-  if is_mixed and refusal is :bad_window(:not_after_start(_, _)) {
+fn is_mixed(hours: Hours) -> Bool { (hours.start is :clock(_)) != (hours.end is :clock(_)) }
+
+fn advice(refusal: draft.Refusal) -> Str {
+  if refusal is :bad_window(hours, :not_after_start(_, _)) and is_mixed(hours) {
     "If every window is meant to run on to the next such time, write \"next\" before the end."
   } else {
     "Change the schedule, or type \"back\" to change the validity."

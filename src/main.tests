@@ -99,6 +99,14 @@ test "a bad answer is explained and asked for again" with scenarios {
   })
 }
 
+test "the advice to write next is for the window at fault" with scenarios {
+  with_tool(() => {
+    asked = "EGLL; 2701100000; 2701102359"
+    expect answer("{asked}; 0500-0600 SR-0800").stderr.contains("write \"next\" before the end.")
+    expect answer("{asked}; SR-1200 1300-1300").stderr.contains("Change the schedule, or type")
+  })
+}
+
 test "another catalog replaces the built-in one" with scenarios {
   with_tool(() => {
     result = answer("EGLL; equator; 2701100000; 2701102359; 0800-0900; y", "--catalog strips.csv")

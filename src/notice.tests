@@ -93,6 +93,13 @@ test "a date with two windows is printed once" {
     == "MAR 22 0002-1210\nMAR 23 0001-1210\nMAR 24 0000-1210 2359-1211\nMAR 25 2358-1211\n"
 }
 
+test "dates share a line only if all their windows agree" {
+  expect text(drafted(london, "2703011300", "2703031200", "0800-1200 1300-1700"))
+    == "MAR 01 1300-1700\nMAR 02 0800-1200 1300-1700\nMAR 03 0800-1200\n"
+  expect text(drafted(london, "2712050000", "2712072359", "1300-SS 0900-1200"))
+    == "DEC 05-06 0900-1200 1300-1554\nDEC 07 0900-1200 1300-1553\n"
+}
+
 test "the second reader rejects any other text" {
   nights = drafted(london, "2701102200", "2701130600", "2200-0600")
   expect reads_back("JAN 10-12 2200-0600\n", nights)
@@ -133,8 +140,9 @@ test "any draft reads back, with each date once and those that agree on one line
   place: samples.Place,
   first: NoticeDay,
   days: Days,
-  daily: Hours,
+  hours: Hours,
 ) {
+  daily = samples.every_day(hours)
   end = validity.NoticeTime.of((first + days) * 1440) else return
   var period = Validity { start: first * 1440, end }
 

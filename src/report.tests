@@ -13,7 +13,7 @@ test "a row has a window's weekday, start, end and length" (
   end = validity.NoticeTime.of(start + 1440 + length) else return
   if length == 0 { return }
 
-  daily = Hours { start: :clock(from), end: :clock(to) }
+  daily = samples.every_day(Hours { start: :clock(from), end: :clock(to) })
   lines = windows_table(draft.plan(london, Validity { start, end }, daily))
   expect lines.lines().size == 3
   for at, line in lines.lines()[1..] {

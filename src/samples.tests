@@ -1,4 +1,5 @@
-// Places and times that several modules' tests share.
+// Places, times and schedules that several modules' tests share.
+import ./schedule { Hours, Schedule, Shift }
 import ./sun { Position }
 import ./utc { Day }
 import ./validity { Validity }
@@ -23,3 +24,5 @@ pub fn day(date: Str) -> Day { utc.day_of(validity.parse_time("{date} 0000")) }
 pub fn between(start: Str, end: Str) -> Validity {
   validity.parse_end(end, validity.parse_time(start))
 }
+
+pub fn every_day(hours: Hours) -> Schedule { Schedule { shifts: [Shift { hours }] } }

@@ -1,6 +1,7 @@
 // The daily schedule, as it's typed:
 //
-//     schedule = ["DLY" | "DAILY"] term ["-" | "TO"] ["NEXT"] term
+//     schedule = ["DLY" | "DAILY"] hours {hours}
+//     hours    = term ["-" | "TO"] ["NEXT"] term
 //     term     = clock | ("SR" | "SS") [("+" | "-" | "PLUS" | "MINUS") minutes]
 //
 // A clock time has four digits and an offset at most three, which tells SR-0800 from SR-30.
@@ -14,31 +15,31 @@ pub type Term = clock(ClockTime) | sun(sun.Event, Offset)
 // One window, as it's typed. `says_next` is true if the end was written with NEXT.
 pub data Hours { start: Term, end: Term, says_next: Bool = false }
 
+pub data Shift { hours: Hours }
+
+// The shifts are in the order typed.
+pub data Schedule { shifts: List<Shift> }
+
 pub table Reason | message: Str {
   no_start       | "Expected a start: SR, SS, or a UTC time such as 0800."
   no_end         | "Expected an end: SR, SS, or a UTC time such as 1600."
   bad_clock      | "A time is HHMM or HH:MM, from 0000 to 2359."
   bad_offset     | "Expected an offset in minutes, of up to three digits, as in SR+30."
-  trailing       | "Expected nothing after the end. A schedule has one window a day."
+  trailing       | "Expected another window, or nothing more."
 }
 
 // The bytes of the line that can't be read. If the line stops too soon, it's the empty end of it.
 pub data Unreadable { start: Size, end: Size, reason: Reason }
 
-pub fn parse(line: Str) -> Hours {
+pub fn parse(line: Str) -> Schedule {
   var reader = Reader { line }
   _ = reader.eat("DLY") or reader.eat("DAILY")
-  start = reader.term(:no_start)
-  _ = reader.eat("-") or reader.eat("TO")
-  says_next = reader.eat("NEXT")
-  end = reader.term(:no_end)
+  var shifts: List<Shift> = [Shift { hours: reader.hours() }]
+  while reader.is_at_term() { shifts.push(Shift { hours: reader.hours() }) }
 
   rest = reader.peek()
-  if not rest.text.is_empty() {
-    fail Unreadable { start: rest.start, end: line.size, reason: :trailing }
-  }
-
-  Hours { start, end, says_next }
+  if not rest.text.is_empty() { fail rest.unreadable(:trailing) }
+  Schedule { shifts }
 }
 
 // Returns what to mark in a line that's still being typed: a mistake, but not a mere beginning.
@@ -68,6 +69,8 @@ fn mistake(line: Str) -> Unreadable? {
 data Token { start: Size, text: Str }
 
 fn Token.end(self) -> Size { @start + @text.size }
+
+fn Token.is_number(self) -> Bool { @text.get(0) is some('0'..='9') }
 
 fn Token.is_offset(self) -> Bool { @text.size <= 3 and @text.parse_digits(10) is not none }
 
@@ -102,13 +105,25 @@ fn Reader.eat(edit self, word: Str) -> Bool {
   true
 }
 
+fn Reader.is_at_term(self) -> Bool {
+  token = @peek()
+  token.is_number() or sun.Event.all.any(event => token.text.equals_no_case_ascii(event.term))
+}
+
+fn Reader.hours(edit self) -> Hours {
+  start = @term(:no_start)
+  _ = @eat("-") or @eat("TO")
+  says_next = @eat("NEXT")
+  Hours { start, end: @term(:no_end), says_next }
+}
+
 fn Reader.term(edit self, if_absent: Reason) -> Term {
   for event in sun.Event.all {
     if @eat(event.term) { return :sun(event, @offset()) }
   }
 
   token = token_at(@line, @at)
-  if token.text.get(0) is not some('0'..='9') { fail token.unreadable(if_absent) }
+  if not token.is_number() { fail token.unreadable(if_absent) }
   clock = utc.parse_clock(token.text) else fail token.unreadable(:bad_clock)
   @at = token.end()
   :clock(clock)

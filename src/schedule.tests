@@ -1,12 +1,18 @@
+fn hours_of(line: Str) -> Hours {
+  shifts = parse(line).shifts
+  expect shifts.size == 1
+  shifts[0].hours
+}
+
 test "the spec's terms can be joined in several ways" {
   line = each("SR+30-SS-15", "sr+30 to ss-15", " SR + 30  SS - 15 ", "DLY SR PLUS30-SS MINUS15")
-  expect parse(line) == Hours { start: :sun(:sunrise, 30), end: :sun(:sunset, -15) }
+  expect hours_of(line) == Hours { start: :sun(:sunrise, 30), end: :sun(:sunset, -15) }
 }
 
 test "four digits are a clock time, and fewer are an offset" {
-  expect parse("SR-1200") == Hours { start: :sun(:sunrise, 0), end: :clock(720) }
-  expect parse("SR-120-12:00") == Hours { start: :sun(:sunrise, -120), end: :clock(720) }
-  expect parse("2200-0600") == Hours { start: :clock(1320), end: :clock(360) }
+  expect hours_of("SR-1200") == Hours { start: :sun(:sunrise, 0), end: :clock(720) }
+  expect hours_of("SR-120-12:00") == Hours { start: :sun(:sunrise, -120), end: :clock(720) }
+  expect hours_of("2200-0600") == Hours { start: :clock(1320), end: :clock(360) }
 }
 
 fn typed(term: Term) -> Text {
@@ -17,10 +23,19 @@ fn typed(term: Term) -> Text {
   }
 }
 
-test "any schedule can be typed, and is never marked on the way" (schedule: Hours, has_to: Bool) {
-  joint = (if has_to { " to " } else { "-" }) + (if schedule.says_next { "next " } else { "" })
-  line = typed(schedule.start) + joint + typed(schedule.end)
-  expect parse(line) == schedule
+fn typed_hours(hours: Hours, has_to: Bool) -> Text {
+  joint = (if has_to { " to " } else { "-" }) + (if hours.says_next { "next " } else { "" })
+  typed(hours.start) + joint + typed(hours.end)
+}
+
+type Few<T> = List<T> where 1 <= it.size <= 3
+
+test "any schedule can be typed, and is never marked on the way" (
+  windows: Few<Hours>,
+  has_to: Bool,
+) {
+  line = windows.map(hours => typed_hours(hours, has_to)).join(" ")
+  expect parse(line) == Schedule { shifts: windows.map(hours => Shift { hours }) }
   for size in 0..=line.size { expect mistake_so_far(line[..size]) is none }
 }
 
@@ -42,7 +57,9 @@ expect marked("SR+1000-SS") == "SR+[1000]-SS bad_offset"
 expect marked("SR-2400") == "SR-[2400] bad_clock"
 expect marked("800-1600") == "[800]-1600 bad_clock"
 expect marked("0800+30-SS") == "0800[+]30-SS no_end"
-expect marked("SR-SS, 2200-2300") == "SR-SS[, 2200-2300] trailing"
+expect marked("SR-SS, 2200-2300") == "SR-SS[,] 2200-2300 trailing"
+expect marked("0800-1200 1300") == "0800-1200 1300[] no_end"
+expect marked("0800-1200 SX-SS") == "0800-1200 [SX]-SS trailing"
 expect marked("SR-SS\n") == "SR-SS[\n] trailing"
 
 test "a mistake is marked as soon as it's typed" {

@@ -1,7 +1,9 @@
 import ./samples { day, london, los_angeles, sydney, tromso }
 
+fn hours_of(line: Str) -> Hours { schedule.parse(line).shifts[0].hours }
+
 fn shown(position: Position, line: Str, date: Str = "2027-01-10") -> Text {
-  window = on_day(position, schedule.parse(line), day(date))
+  window = on_day(position, hours_of(line), day(date))
   "{utc.format(window.start)} to {utc.format(window.end)}"
 }
 
@@ -53,7 +55,7 @@ test "a missing sunrise or sunset is refused, but only if the schedule needs it"
 }
 
 fn would_end(position: Position, line: Str, date: Str) -> Text {
-  utc.format(nominal_end(position, schedule.parse(line), day(date)))
+  utc.format(nominal_end(position, hours_of(line), day(date)))
 }
 
 // At Tromsø, noon is at 1051 on 10 January, and midnight at 2246 on 21 June.
