@@ -1,5 +1,6 @@
 // A schedule's windows over a whole validity, or the reason why it's refused.
-import ./schedule { Hours, Schedule }
+import ./reading
+import ./schedule { Hours, Schedule, Shift }
 import ./sun { Position }
 import ./utc { Day, Minute }
 import ./validity { Validity }
@@ -22,6 +23,7 @@ pub type Refusal =
   | bad_window(hours: Hours, problem: window.Problem)
   | overlap(earlier: Window, later: Window)
   | no_windows
+  | only_days_off
 
 // A day is due a window if that would start on a UTC date that the validity touches. Far enough
 // east, a day's sun rises on the UTC date before. So one of the validity's own days is also due if
@@ -47,9 +49,17 @@ spec fn is_early(position: Position, validity: Validity, hours: Hours, day: Day)
     and window.nominal_end(position, hours, day) > validity.start
 }
 
+// A window of the shift that starts at this minute isn't on a day off.
+spec fn is_worked(shift: Shift, start: Int) -> Bool {
+  any weekday in shift.weekdays {
+    reading.weekday_in(weekday.word) == reading.weekday_on(start.floor_div(1440))
+  }
+}
+
 spec fn is_same_date(a: Int, b: Int) -> Bool { a.floor_div(1440) == b.floor_div(1440) }
 
-// The window is the one that the shift at this place in the schedule asks for, on a day that's due.
+// The window is the one that the shift at this place in the schedule asks for, on a day that's due
+// and isn't off.
 spec fn is_asked_for(
   position: Position,
   validity: Validity,
@@ -57,7 +67,7 @@ spec fn is_asked_for(
   shift: Size,
   asked: Window,
 ) -> Bool {
-  shift < schedule.shifts.size and any day: Day {
+  shift < schedule.shifts.size and is_worked(schedule.shifts[shift], asked.start) and any day: Day {
     hours = schedule.shifts[shift].hours
     is_due(position, validity, hours, day)
       and asked.is_for(hours, position, day)
@@ -71,20 +81,22 @@ spec fn is_asked_for(
 pub fn plan(position: Position, validity: Validity, schedule: Schedule) -> Draft {
   claim if succeeds { result.validity == validity }
 
-  // Each window is the one that was asked for on some day, so none is trimmed to fit.
+  // Each window is the one that was asked for on some day, so none is trimmed to fit, and none
+  // starts on a day off.
   claim if succeeds {
     every each in result.windows {
       any shift: Size { is_asked_for(position, validity, schedule, shift, each) }
     }
   }
 
-  // Of all the days there are, each that's due has its window. The only ones that may be left out
-  // are wholly outside the validity, on a date that another window uses.
+  // Of all the days there are, each that's due and isn't off has its window. The only ones that may
+  // be left out are wholly outside the validity, on a date that another window uses.
   claim if succeeds {
     every shift in schedule.shifts {
       every day: Day {
-        if is_due(position, validity, shift.hours, day) {
-          start = window.nominal_start(position, shift.hours, day)
+        if is_due(position, validity, shift.hours, day)
+            and window.nominal_start(position, shift.hours, day) returns start
+            and is_worked(shift, start) {
           (any each in result.windows {
             each.start == start and each.is_for(shift.hours, position, day)
           })
@@ -98,12 +110,14 @@ pub fn plan(position: Position, validity: Validity, schedule: Schedule) -> Draft
     }
   }
 
-  // Whatever the rule on days, a start that comes while the notice is valid is never passed over,
-  // and nor is a sunrise or a sunset that's missing then.
+  // Whatever the rule on days, a start that comes on a working day while the notice is valid is
+  // never passed over, and nor is a sunrise or a sunset that's missing then.
   claim if succeeds {
     every shift in schedule.shifts {
       every minute in validity.start..validity.end {
-        if shift.hours.start is :clock(clock) and minute.floor_mod(1440) == clock {
+        if shift.hours.start is :clock(clock)
+            and minute.floor_mod(1440) == clock
+            and is_worked(shift, minute) {
           any each in result.windows { each.start == minute }
         }
       }
@@ -115,7 +129,8 @@ pub fn plan(position: Position, validity: Validity, schedule: Schedule) -> Draft
       every day: Day {
         if shift.hours.start is :sun(event, offset)
             and sun.occurrence(position, event, day) returns found
-            and validity.start <= found.minute + offset < validity.end {
+            and validity.start <= found.minute + offset < validity.end
+            and is_worked(shift, found.minute + offset) {
           found.missing is none
             and any each in result.windows { each.start == found.minute + offset }
         }
@@ -124,21 +139,22 @@ pub fn plan(position: Position, validity: Validity, schedule: Schedule) -> Draft
   }
 
   // None of the validity's own days loses a window that would reach into the validity, whether or
-  // not that window can be made.
+  // not that window can be made, unless it would start on a day off.
   claim if succeeds {
     every shift in schedule.shifts {
       every day in validity.start.floor_div(1440)..validity.end.ceil_div(1440) {
         if window.nominal_start(position, shift.hours, day) returns start
             and window.nominal_end(position, shift.hours, day) returns end
             and start < validity.end
-            and end > validity.start {
+            and end > validity.start
+            and is_worked(shift, start) {
           any each in result.windows { each.start == start and each.end == end }
         }
       }
     }
   }
 
-  // A refusal is true of a day that's due, or early.
+  // A refusal is true of a day that's due, or early, and isn't off.
   claim if fails Refusal.outside(each) {
     (any shift: Size { is_asked_for(position, validity, schedule, shift, each) })
       and (each.start < validity.start or each.end > validity.end)
@@ -149,6 +165,7 @@ pub fn plan(position: Position, validity: Validity, schedule: Schedule) -> Draft
       shift.hours == hours and any day: Day {
         problem.is_real(hours, position, day)
           and (is_due(position, validity, hours, day) or is_early(position, validity, hours, day))
+          and is_worked(shift, window.nominal_start(position, hours, day))
       }
     }
   }
@@ -170,16 +187,31 @@ pub fn plan(position: Position, validity: Validity, schedule: Schedule) -> Draft
     }
   }
 
-  slots = slots_of(position, validity, schedule)
+  claim if fails Refusal.only_days_off {
+    every shift in schedule.shifts {
+      every day: Day {
+        not (is_due(position, validity, shift.hours, day)
+          and is_worked(shift, window.nominal_start(position, shift.hours, day)))
+      }
+    }
+  }
+
+  daily = slots_of(position, validity, schedule)
+  slots = daily.filter(slot => not is_day_off(schedule.shifts[slot.shift], slot.date()))
   due = slots.filter(slot => not slot.is_lost(position, validity))
   windows = windows_of(position, validity, without_past(position, validity, schedule, due))
-  if windows.is_empty() { fail Refusal.no_windows }
+  if windows.is_empty() {
+    fail if slots.size < daily.size { Refusal.only_days_off } else { Refusal.no_windows }
+  }
+
   for slot in slots {
     if slot.date() < validity.first_day() { _ = slot.window(position) }
   }
 
   Draft { validity, windows }
 }
+
+fn is_day_off(shift: Shift, date: Day) -> Bool { not shift.weekdays.has(utc.weekday(date)) }
 
 // One shift on one day, with the minute when its window would start. `shift` is the shift's place
 // in the schedule.
@@ -304,5 +336,6 @@ pub fn Refusal.message(self, validity: Validity) -> Text {
       "The window of {utc.date(earlier.day())}, {earlier.clock_range()}, and that of "
         + "{utc.date(later.day())}, {later.clock_range()}, overlap."
     :no_windows => "No window starts on {utc.date(validity.first_day())}, the validity's only date."
+    :only_days_off => "No window falls on the days asked for."
   }
 }

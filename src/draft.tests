@@ -1,6 +1,7 @@
+import random
 import ./catalog
-import ./samples { NoticeDay, between, dhaka, london, sydney, tromso }
-import ./utc { ClockTime }
+import ./samples { Few, NoticeDay, between, dhaka, london, sydney, tromso }
+import ./utc { ClockTime, Weekday }
 import ./validity { NoticeTime }
 
 // Returns each window as its day of the month and its times, or else the refusal.
@@ -191,6 +192,46 @@ test "a first date's window that can't be made is refused, even if it would have
     == "There's no sunrise on 2027-12-10: the sun stays down."
 }
 
+test "a part has its windows only on its weekdays" {
+  expect outcome(london, "2703050000", "2703082359", "MON-FRI 0800-1200 1300-1700, SAT 0800-1200")
+    == "5 0800-1200, 5 1300-1700, 6 0800-1200, 8 0800-1200, 8 1300-1700"
+}
+
+test "windows of different parts may touch, but not overlap" {
+  expect outcome(aerodrome("EGLL"), "2703010000", "2703072359", "FRI 2200-0600, SAT 0500-0900")
+    == "The window of 2027-03-05, 2200-0600, and that of 2027-03-06, 0500-0900, overlap."
+  expect outcome(aerodrome("EGLL"), "2703010000", "2703072359", "FRI 2200-0600, SAT 0600-0900")
+    == "5 2200-0600, 6 0600-0900"
+}
+
+test "a window that would start on a day off isn't refused" {
+  expect outcome(aerodrome("ENTC"), "2711250000", "2711282359", "MON-FRI SR-SS")
+    == "25 0943-1119, 26 0956-1106"
+  expect outcome(aerodrome("YSSY"), "2703010000", "2703031200", "MON-FRI SR-SS")
+    == "1 1944-0831, 2 1945-0829"
+  expect outcome(aerodrome("ENTC"), "2707260000", "2707282200", "MON-FRI SR-SS")
+    == "26 2323-2204, 27 2339-2151"
+}
+
+test "a window's day is its UTC date, even where the local day differs" {
+  expect outcome(aerodrome("YSSY"), "2703010000", "2703031200", "SUN MON SR-SS")
+    .starts_with("The window of 2027-02-28")
+  expect outcome(dhaka, "2703220000", "2703261300", "WED SR-SS") == "24 0000-1210, 24 2359-1211"
+}
+
+test "a window of another part can use a first or last date" {
+  expect outcome(london, "2703051300", "2703060600", "0800-1200, FRI 2200-0600") == "5 2200-0600"
+}
+
+test "one part may have no window, but not all of them" {
+  expect outcome(aerodrome("EGLL"), "2703010000", "2703052359", "SAT SUN 0800-1200")
+    == "No window falls on the days asked for."
+  expect outcome(london, "2703010000", "2703052359", "SAT SUN 0800-1200, TUE 0900-1000")
+    == "2 0900-1000"
+  expect outcome(dhaka, "2710221200", "2710222359", "FRI SR-SS")
+    == "No window starts on 2027-10-22, the validity's only date."
+}
+
 type Length = Int where 1 <= it <= 8 * 1440
 
 // Tries every minute of the validity's dates as a start, as NOTES.md words the rule.
@@ -259,6 +300,7 @@ type Verdict =
   | bad_window(Day)
   | overlap(Int, Int)
   | no_windows
+  | only_days_off
 
 fn verdict(position: Position, period: Validity, typed: Schedule) -> Verdict {
   drafted = plan(position, period, typed) catch refusal {
@@ -267,6 +309,7 @@ fn verdict(position: Position, period: Validity, typed: Schedule) -> Verdict {
       :bad_window(_, problem) => :bad_window(date_named(problem))
       :overlap(earlier, later) => :overlap(earlier.start, later.start)
       :no_windows => :no_windows
+      :only_days_off => :only_days_off
     }
   }
 
@@ -305,13 +348,18 @@ fn Asked.uses(self, date: Day) -> Bool {
 // on each side, and may leave out any window, and not just the first or the last.
 fn model(position: Position, period: Validity, typed: Schedule) -> Verdict {
   dates = (period.start / 1440, (period.end - 1) / 1440)
-  var due = List<Asked>(), lost = List<Asked>()
+  var due = List<Asked>(), lost = List<Asked>(), has_days_off = false
   for shift in typed.shifts {
     for day in dates.0 - 7..dates.1 + 7 {
       date = window.nominal_start(position, shift.hours, day) / 1440
       reaches_in =
         date < dates.0 <= day and window.nominal_end(position, shift.hours, day) > period.start
       if not (dates.0 <= date <= dates.1 or reaches_in) { continue }
+      if not shift.weekdays.any(weekday => Int(weekday) + 1 == utc.date(date).weekday()) {
+        has_days_off = true
+        continue
+      }
+
       asked = asked_on(position, shift.hours, day)
       if reaches_in and asked.end is none { lost.push(asked) } else { due.push(asked) }
     }
@@ -334,7 +382,10 @@ fn model(position: Position, period: Validity, typed: Schedule) -> Verdict {
     kept.push((start, end))
   }
 
-  if kept.is_empty() { return :no_windows }
+  if kept.is_empty() {
+    return if has_days_off { :only_days_off } else { :no_windows }
+  }
+
   first_lost = lost.min_by(each => each.start) else return :accepted(kept)
   :bad_window(first_lost.named)
 }
@@ -415,4 +466,35 @@ test "they match it with several windows a day" {
     (tromso, "2027-11-26", "SR-1200 1300-1400"),
   )
   expect_edges_match_model(position, samples.day(first), schedule.parse(line))
+}
+
+// Hours that are drawn at random nearly always overlap, so these last at most three hours.
+data ShortShift { start: schedule.Term, minutes: Int where 1 <= it <= 180, days_off: Few<Weekday> }
+
+fn ShortShift.shift(self) -> Shift {
+  end: schedule.Term = match @start {
+    :clock(clock) => :clock((clock + @minutes) % 1440)
+    :sun(event, offset) => :sun(event, min(offset + @minutes, 999))
+  }
+
+  weekdays = Weekday.all.filter(weekday => not @days_off.has(weekday))
+  Shift { weekdays, hours: Hours { start: @start, end } }
+}
+
+test "a working week matches it, anywhere" (
+  place: samples.Place,
+  first: NoticeDay,
+  shifts: Few<ShortShift>,
+  seed: u32,
+) {
+  position = place.position()
+  typed = Schedule { shifts: shifts.map(short => short.shift()) }
+  times = edges_of(position, first, 8, typed)
+  var rng = random.new(seed)
+  for _ in 0..40 {
+    (start, end) = (times[rng.below(times.size)], times[rng.below(times.size)])
+    if start < end {
+      expect_matches_model(position, Validity { start, end }, typed)
+    }
+  }
 }

@@ -1,4 +1,4 @@
-import ./samples { NoticeDay, between, dhaka, london }
+import ./samples { Few, NoticeDay, between, dhaka, london }
 import ./schedule { Hours }
 import ./sun { Position }
 
@@ -100,6 +100,19 @@ test "dates share a line only if all their windows agree" {
     == "DEC 05-06 0900-1200 1300-1554\nDEC 07 0900-1200 1300-1553\n"
 }
 
+test "weekdays are printed as dates" {
+  heathrow = Position { latitude: 51.48, longitude: -0.46 }
+  expect text(drafted(heathrow, "2712060000", "2712132359", "wed sat-mon 1300-ss sr+30-1200"))
+    == """
+      DEC 06 0822-1200 1300-1554
+      DEC 08 0824-1200 1300-1553
+      DEC 11 0827-1200 1300-1552
+      DEC 12 0828-1200 1300-1552
+      DEC 13 0829-1200 1300-1552
+
+      """
+}
+
 test "the second reader rejects any other text" {
   nights = drafted(london, "2701102200", "2701130600", "2200-0600")
   expect reads_back("JAN 10-12 2200-0600\n", nights)
@@ -158,4 +171,16 @@ test "any draft reads back, with each date once and those that agree on one line
 
   accepted = draft.plan(place.position(), period, daily) catch _ { return }
   expect_well_written(accepted)
+}
+
+test "so does any working week" (
+  first: NoticeDay,
+  days: Days,
+  mornings: Few<utc.Weekday>,
+  afternoons: Few<utc.Weekday>,
+) {
+  end = validity.NoticeTime.of((first + days + 6) * 1440) else return
+  lists = [afternoons, mornings].map(list => list.map(weekday => weekday.word).join(" "))
+  typed = schedule.parse("{lists[0]} 1300-SS, {lists[1]} 0800-1000 1100-1200")
+  expect_well_written(draft.plan(london, Validity { start: first * 1440, end }, typed))
 }

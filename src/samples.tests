@@ -25,4 +25,8 @@ pub fn between(start: Str, end: Str) -> Validity {
   validity.parse_end(end, validity.parse_time(start))
 }
 
-pub fn every_day(hours: Hours) -> Schedule { Schedule { shifts: [Shift { hours }] } }
+pub fn every_day(hours: Hours) -> Schedule {
+  Schedule { shifts: [Shift { weekdays: copy utc.Weekday.all[..], hours }] }
+}
+
+pub type Few<T> = List<T> where 1 <= it.size <= 3

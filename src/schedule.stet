@@ -1,12 +1,14 @@
-// The daily schedule, as it's typed:
+// The schedule, as it's typed:
 //
-//     schedule = ["DLY" | "DAILY"] hours {hours}
+//     schedule = [days] hours {hours} {"," days hours {hours}}
+//     days     = "DLY" | "DAILY" | weekdays {weekdays}
+//     weekdays = weekday ["-" weekday]
 //     hours    = term ["-" | "TO"] ["NEXT"] term
 //     term     = clock | ("SR" | "SS") [("+" | "-" | "PLUS" | "MINUS") minutes]
 //
 // A clock time has four digits and an offset at most three, which tells SR-0800 from SR-30.
 import ./sun
-import ./utc { ClockTime }
+import ./utc { ClockTime, Weekday }
 
 pub type Offset = Int where -999 <= it <= 999
 
@@ -15,17 +17,20 @@ pub type Term = clock(ClockTime) | sun(sun.Event, Offset)
 // One window, as it's typed. `says_next` is true if the end was written with NEXT.
 pub data Hours { start: Term, end: Term, says_next: Bool = false }
 
-pub data Shift { hours: Hours }
+// One of a part's windows, with that part's days.
+pub data Shift { weekdays: List<Weekday>, hours: Hours }
 
 // The shifts are in the order typed.
 pub data Schedule { shifts: List<Shift> }
 
 pub table Reason | message: Str {
-  no_start       | "Expected a start: SR, SS, or a UTC time such as 0800."
+  no_days        | "Expected days: DLY, or weekdays such as MON-FRI or SAT SUN."
+  no_weekday     | "Expected a weekday, from MON to SUN."
+  no_start       | "Expected a start: SR, SS, or a UTC time such as 0800. Its days may come first."
   no_end         | "Expected an end: SR, SS, or a UTC time such as 1600."
   bad_clock      | "A time is HHMM or HH:MM, from 0000 to 2359."
   bad_offset     | "Expected an offset in minutes, of up to three digits, as in SR+30."
-  trailing       | "Expected another window, or nothing more."
+  trailing       | "Expected another window, or a comma and other days."
 }
 
 // The bytes of the line that can't be read. If the line stops too soon, it's the empty end of it.
@@ -33,14 +38,19 @@ pub data Unreadable { start: Size, end: Size, reason: Reason }
 
 pub fn parse(line: Str) -> Schedule {
   var reader = Reader { line }
-  _ = reader.eat("DLY") or reader.eat("DAILY")
-  var shifts: List<Shift> = [Shift { hours: reader.hours() }]
-  while reader.is_at_term() { shifts.push(Shift { hours: reader.hours() }) }
+  first_days = reader.days() else every_weekday()
+  var shifts = reader.shifts(first_days)
+  while reader.eat(",") {
+    days = reader.days() else fail reader.peek().unreadable(:no_days)
+    shifts.append(reader.shifts(days))
+  }
 
   rest = reader.peek()
   if not rest.text.is_empty() { fail rest.unreadable(:trailing) }
   Schedule { shifts }
 }
+
+fn every_weekday() -> List<Weekday> { copy Weekday.all[..] }
 
 // Returns what to mark in a line that's still being typed: a mistake, but not a mere beginning.
 pub fn mistake_so_far(line: Str) -> Unreadable? {
@@ -55,6 +65,7 @@ pub fn mistake_so_far(line: Str) -> Unreadable? {
 
 // The last part of one of these finishes any token that can be finished.
 const words: List<Text> = ["DLY", "DAILY", "SR", "SS", "PLUS", "MINUS", "TO", "NEXT", "000"]
+  + Weekday.all.map(weekday => "{weekday.word}")
 
 // Returns the part that can't be read, unless the line only stops too soon.
 fn mistake(line: Str) -> Unreadable? {
@@ -103,6 +114,36 @@ fn Reader.eat(edit self, word: Str) -> Bool {
   if not token.text.equals_no_case_ascii(word) { return false }
   @at = token.end()
   true
+}
+
+// Returns none if the line has no days here.
+fn Reader.days(edit self) -> List<Weekday>? {
+  if @eat("DLY") or @eat("DAILY") { return every_weekday() }
+
+  var days = List<Weekday>()
+  while @weekday() is some(first) {
+    last = if @eat("-") { @weekday() else fail @peek().unreadable(:no_weekday) } else { first }
+    for later in 0..=(Int(last) - Int(first)).floor_mod(7) {
+      days.push_unique(Weekday.all[(Int(first) + later) % 7])
+    }
+  }
+
+  if days.is_empty() { none } else { days }
+}
+
+fn Reader.weekday(edit self) -> Weekday? {
+  for weekday in Weekday.all {
+    if @eat(weekday.word) { return weekday }
+  }
+
+  none
+}
+
+// Reads a part's windows.
+fn Reader.shifts(edit self, weekdays: [Weekday]) -> List<Shift> {
+  var shifts = List<Shift>()
+  while shifts.is_empty() or @is_at_term() { shifts.push(Shift { weekdays, hours: @hours() }) }
+  shifts
 }
 
 fn Reader.is_at_term(self) -> Bool {

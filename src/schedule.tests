@@ -1,3 +1,5 @@
+import ./samples { Few }
+
 fn hours_of(line: Str) -> Hours {
   shifts = parse(line).shifts
   expect shifts.size == 1
@@ -28,16 +30,38 @@ fn typed_hours(hours: Hours, has_to: Bool) -> Text {
   typed(hours.start) + joint + typed(hours.end)
 }
 
-type Few<T> = List<T> where 1 <= it.size <= 3
+data Part { weekdays: Few<Weekday>, windows: Few<Hours> }
 
-test "any schedule can be typed, and is never marked on the way" (
-  windows: Few<Hours>,
-  has_to: Bool,
-) {
-  line = windows.map(hours => typed_hours(hours, has_to)).join(" ")
-  expect parse(line) == Schedule { shifts: windows.map(hours => Shift { hours }) }
+test "any schedule can be typed, and is never marked on the way" (parts: Few<Part>, has_to: Bool) {
+  var pieces = List<Text>(), shifts = List<Shift>()
+  for part in parts {
+    weekdays = Set.of(part.weekdays).keys()
+    days = weekdays.map(weekday => weekday.word).join(" ")
+    pieces.push(days + " " + part.windows.map(hours => typed_hours(hours, has_to)).join(" "))
+    shifts.append(part.windows.map(hours => Shift { weekdays, hours }))
+  }
+
+  line = pieces.join(", ")
+  expect parse(line) == Schedule { shifts }
   for size in 0..=line.size { expect mistake_so_far(line[..size]) is none }
 }
+
+test "a lone window needs no days, and is never marked on the way" (hours: Hours, has_to: Bool) {
+  line = each("", "DLY ", "daily ") + typed_hours(hours, has_to)
+  expect parse(line) == samples.every_day(hours)
+  for size in 0..=line.size { expect mistake_so_far(line[..size]) is none }
+}
+
+// Returns each window's days.
+fn days_of(line: Str) -> Text {
+  parse(line).shifts.map(shift => shift.weekdays.map(weekday => weekday.word).join(" ")).join("; ")
+}
+
+expect days_of("fri-Mon SR-SS") == "FRI SAT SUN MON"
+expect days_of("MON-MON SR-SS") == "MON"
+expect days_of("WED MON-THU SUN SR-SS") == "WED MON TUE THU SUN"
+expect days_of("SAT 0800-1200 1300-1700,DLY 1800-1900") == "SAT; SAT; MON TUE WED THU FRI SAT SUN"
+expect days_of("0800-1200, SUN 1300-1700") == "MON TUE WED THU FRI SAT SUN; SUN"
 
 // Returns the line with brackets around the part that can't be read, and the reason.
 fn marked(line: Str) -> Text {
@@ -57,17 +81,25 @@ expect marked("SR+1000-SS") == "SR+[1000]-SS bad_offset"
 expect marked("SR-2400") == "SR-[2400] bad_clock"
 expect marked("800-1600") == "[800]-1600 bad_clock"
 expect marked("0800+30-SS") == "0800[+]30-SS no_end"
-expect marked("SR-SS, 2200-2300") == "SR-SS[,] 2200-2300 trailing"
+expect marked("SR-SS, 2200-2300") == "SR-SS, [2200]-2300 no_days"
+expect marked("MON-FRI 0800-1200, 1300-1700") == "MON-FRI 0800-1200, [1300]-1700 no_days"
+expect marked("SR-SS,") == "SR-SS,[] no_days"
+expect marked("MON-0800-1200") == "MON-[0800]-1200 no_weekday"
+expect marked("MONDAY SR-SS") == "[MONDAY] SR-SS no_start"
+expect marked("MON, TUE SR-SS") == "MON[,] TUE SR-SS no_start"
+expect marked("DLY MON SR-SS") == "DLY [MON] SR-SS no_start"
+expect marked("MON SR-SS TUE SR-SS") == "MON SR-SS [TUE] SR-SS trailing"
 expect marked("0800-1200 1300") == "0800-1200 1300[] no_end"
 expect marked("0800-1200 SX-SS") == "0800-1200 [SX]-SS trailing"
 expect marked("SR-SS\n") == "SR-SS[\n] trailing"
 
 test "a mistake is marked as soon as it's typed" {
   expect mistake_so_far(each("SX", "25", "SR+x", "SR-SS x", "0800-166", "08:7")) is not none
+  expect mistake_so_far(each("MOM", "MON-FRO", "MON-0", "SR-SS, 1", "SR-SS, SR")) is not none
 }
 
 test "the marked part is always in the line" (pieces: List<u8>, noise: Text) {
-  parts: List<Text> = words + ["+", "-", " ", "30", "0800", ":", "é", "\n", noise]
+  parts: List<Text> = words + ["+", "-", " ", ",", "30", "0800", ":", "é", "\n", noise]
   line = pieces.map(piece => parts[Int(piece) % parts.size]).join("")
   _ = mistake_so_far(line)
   _ = parse(line) catch e {
