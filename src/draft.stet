@@ -1,8 +1,9 @@
 // A schedule's windows over a whole validity, or the reason why it's refused.
+import time
 import ./reading
 import ./schedule { Hours, Schedule, Shift }
 import ./sun { Position }
-import ./utc { Day, Minute }
+import ./utc { Day, Minute, MonthDay }
 import ./validity { Validity }
 import ./window { Window }
 
@@ -19,6 +20,7 @@ pub type Draft { pub readonly validity: Validity, pub readonly windows: List<Win
   }
 
 pub type Refusal =
+  | stray_date(MonthDay)
   | outside(Window)
   | bad_window(hours: Hours, problem: window.Problem)
   | overlap(earlier: Window, later: Window)
@@ -49,11 +51,19 @@ spec fn is_early(position: Position, validity: Validity, hours: Hours, day: Day)
     and window.nominal_end(position, hours, day) > validity.start
 }
 
+spec fn falls_on(date: MonthDay, day: Int) -> Bool {
+  time.date_of_epoch_day(day).month == date.month and time.date_of_epoch_day(day).day == date.day
+}
+
+spec fn is_touched(validity: Validity, date: MonthDay) -> Bool {
+  any day in validity.start.floor_div(1440)..validity.end.ceil_div(1440) { falls_on(date, day) }
+}
+
 // A window of the shift that starts at this minute isn't on a day off.
-spec fn is_worked(shift: Shift, start: Int) -> Bool {
-  any weekday in shift.weekdays {
-    reading.weekday_in(weekday.word) == reading.weekday_on(start.floor_div(1440))
-  }
+spec fn is_worked(schedule: Schedule, shift: Shift, start: Int) -> Bool {
+  day = start.floor_div(1440)
+  (any weekday in shift.weekdays { reading.weekday_in(weekday.word) == reading.weekday_on(day) })
+    and every date in schedule.excepted { not falls_on(date, day) }
 }
 
 spec fn is_same_date(a: Int, b: Int) -> Bool { a.floor_div(1440) == b.floor_div(1440) }
@@ -67,13 +77,15 @@ spec fn is_asked_for(
   shift: Size,
   asked: Window,
 ) -> Bool {
-  shift < schedule.shifts.size and is_worked(schedule.shifts[shift], asked.start) and any day: Day {
-    hours = schedule.shifts[shift].hours
-    is_due(position, validity, hours, day)
-      and asked.is_for(hours, position, day)
-      and window.on_day(position, hours, day) returns found
-      and found == asked
-  }
+  shift < schedule.shifts.size
+    and is_worked(schedule, schedule.shifts[shift], asked.start)
+    and any day: Day {
+      hours = schedule.shifts[shift].hours
+      is_due(position, validity, hours, day)
+        and asked.is_for(hours, position, day)
+        and window.on_day(position, hours, day) returns found
+        and found == asked
+    }
 }
 
 // Returns the windows in order, or fails for the earliest one that can't be allowed. An early day
@@ -96,7 +108,7 @@ pub fn plan(position: Position, validity: Validity, schedule: Schedule) -> Draft
       every day: Day {
         if is_due(position, validity, shift.hours, day)
             and window.nominal_start(position, shift.hours, day) returns start
-            and is_worked(shift, start) {
+            and is_worked(schedule, shift, start) {
           (any each in result.windows {
             each.start == start and each.is_for(shift.hours, position, day)
           })
@@ -117,7 +129,7 @@ pub fn plan(position: Position, validity: Validity, schedule: Schedule) -> Draft
       every minute in validity.start..validity.end {
         if shift.hours.start is :clock(clock)
             and minute.floor_mod(1440) == clock
-            and is_worked(shift, minute) {
+            and is_worked(schedule, shift, minute) {
           any each in result.windows { each.start == minute }
         }
       }
@@ -130,7 +142,7 @@ pub fn plan(position: Position, validity: Validity, schedule: Schedule) -> Draft
         if shift.hours.start is :sun(event, offset)
             and sun.occurrence(position, event, day) returns found
             and validity.start <= found.minute + offset < validity.end
-            and is_worked(shift, found.minute + offset) {
+            and is_worked(schedule, shift, found.minute + offset) {
           found.missing is none
             and any each in result.windows { each.start == found.minute + offset }
         }
@@ -147,14 +159,25 @@ pub fn plan(position: Position, validity: Validity, schedule: Schedule) -> Draft
             and window.nominal_end(position, shift.hours, day) returns end
             and start < validity.end
             and end > validity.start
-            and is_worked(shift, start) {
+            and is_worked(schedule, shift, start) {
           any each in result.windows { each.start == start and each.end == end }
         }
       }
     }
   }
 
-  // A refusal is true of a day that's due, or early, and isn't off.
+  // An excepted date that the validity doesn't touch is refused before any other fault, and the one
+  // that's named is the first.
+  claim (fails Refusal.stray_date(_))
+    == any date in schedule.excepted { not is_touched(validity, date) }
+
+  claim if fails Refusal.stray_date(stray) {
+    not is_touched(validity, stray) and any at, date in schedule.excepted {
+      date == stray and every i in 0..at { is_touched(validity, schedule.excepted[i]) }
+    }
+  }
+
+  // Any other refusal is true of a day that's due, or early, and isn't off.
   claim if fails Refusal.outside(each) {
     (any shift: Size { is_asked_for(position, validity, schedule, shift, each) })
       and (each.start < validity.start or each.end > validity.end)
@@ -165,7 +188,7 @@ pub fn plan(position: Position, validity: Validity, schedule: Schedule) -> Draft
       shift.hours == hours and any day: Day {
         problem.is_real(hours, position, day)
           and (is_due(position, validity, hours, day) or is_early(position, validity, hours, day))
-          and is_worked(shift, window.nominal_start(position, hours, day))
+          and is_worked(schedule, shift, window.nominal_start(position, hours, day))
       }
     }
   }
@@ -191,13 +214,17 @@ pub fn plan(position: Position, validity: Validity, schedule: Schedule) -> Draft
     every shift in schedule.shifts {
       every day: Day {
         not (is_due(position, validity, shift.hours, day)
-          and is_worked(shift, window.nominal_start(position, shift.hours, day)))
+          and is_worked(schedule, shift, window.nominal_start(position, shift.hours, day)))
       }
     }
   }
 
+  if schedule.excepted.first_where(date => not touches(validity, date)) is some(stray) {
+    fail Refusal.stray_date(stray)
+  }
+
   daily = slots_of(position, validity, schedule)
-  slots = daily.filter(slot => not is_day_off(schedule.shifts[slot.shift], slot.date()))
+  slots = daily.filter(slot => not is_day_off(schedule, schedule.shifts[slot.shift], slot.date()))
   due = slots.filter(slot => not slot.is_lost(position, validity))
   windows = windows_of(position, validity, without_past(position, validity, schedule, due))
   if windows.is_empty() {
@@ -211,7 +238,19 @@ pub fn plan(position: Position, validity: Validity, schedule: Schedule) -> Draft
   Draft { validity, windows }
 }
 
-fn is_day_off(shift: Shift, date: Day) -> Bool { not shift.weekdays.has(utc.weekday(date)) }
+fn touches(validity: Validity, date: MonthDay) -> Bool {
+  claim result == is_touched(validity, date)
+
+  for day in validity.first_day()..=validity.last_day() {
+    if utc.month_day(day) == date { return true }
+  }
+
+  false
+}
+
+fn is_day_off(schedule: Schedule, shift: Shift, date: Day) -> Bool {
+  not shift.weekdays.has(utc.weekday(date)) or schedule.excepted.has(utc.month_day(date))
+}
 
 // One shift on one day, with the minute when its window would start. `shift` is the shift's place
 // in the schedule.
@@ -315,6 +354,8 @@ fn windows_of(position: Position, validity: Validity, slots: [Slot]) -> List<Win
 
 pub fn Refusal.message(self, validity: Validity) -> Text {
   match self {
+    :stray_date(date) =>
+      "{utc.months[date.month - 1]} {date.day.zero_pad(2)} isn't in the validity."
     :outside(found) => {
       limit = if found.start < validity.start {
         "starts before the validity does, at {utc.format(validity.start)}"

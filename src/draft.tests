@@ -232,6 +232,36 @@ test "one part may have no window, but not all of them" {
     == "No window starts on 2027-10-22, the validity's only date."
 }
 
+test "no window starts on an excepted date, but one may run on into it" {
+  expect outcome(london, "2703242200", "2703290500", "2200-0500 EXC MAR 26")
+    == "24 2200-0500, 25 2200-0500, 27 2200-0500, 28 2200-0500"
+  expect outcome(tromso, "2711270000", "2711282359", "SR-SS EXC NOV 28").starts_with("27 ")
+  expect outcome(london, "2703010000", "2703022359", "MON 0800-0900, TUE SR-SS EXC MAR 01-02")
+    == "No window falls on the days asked for."
+}
+
+test "a date is excepted in every year" {
+  typed = schedule.parse("0800-1200 EXC FEB 29 DEC 25")
+  days = plan(london, between("2701010000", "2912312359"), typed).windows.map(each => each.day())
+  expect days.size == 365 + 366 + 365 - 4
+  expect not days.has(samples.day(each("2027-12-25", "2028-02-29", "2028-12-25", "2029-12-25")))
+}
+
+test "that includes the date before the validity" {
+  expect outcome(sydney, "2701010000", "2712312359", "SR-SS EXC DEC 31").starts_with("1 ")
+}
+
+test "an excepted date that the validity doesn't touch is named before any other fault" {
+  expect outcome(london, "2703010000", "2703052359", "SAT SUN 0800-1200 EXC MAR 04-07 FEB 01")
+    == "MAR 06 isn't in the validity."
+  expect outcome(london, "2703010900", "2703060000", "0800-1200 EXC MAR 06")
+    == "MAR 06 isn't in the validity."
+  expect outcome(london, "2702010000", "2703312359", "0800-1200 EXC FEB 28-29")
+    == "FEB 29 isn't in the validity."
+  expect outcome(sydney, "2703010000", "2703031200", "SR-SS EXC FEB 28")
+    == "FEB 28 isn't in the validity."
+}
+
 type Length = Int where 1 <= it <= 8 * 1440
 
 // Tries every minute of the validity's dates as a start, as NOTES.md words the rule.
@@ -296,6 +326,7 @@ test "each sunrise or sunset in the validity starts a window, anywhere" (
 // How a validity's schedule should turn out. A refusal has the date that it names.
 type Verdict =
   | accepted(List<(Int, Int)>)
+  | stray_date(MonthDay)
   | outside(Int)
   | bad_window(Day)
   | overlap(Int, Int)
@@ -305,6 +336,7 @@ type Verdict =
 fn verdict(position: Position, period: Validity, typed: Schedule) -> Verdict {
   drafted = plan(position, period, typed) catch refusal {
     return match refusal {
+      :stray_date(date) => :stray_date(date)
       :outside(found) => :outside(found.start)
       :bad_window(_, problem) => :bad_window(date_named(problem))
       :overlap(earlier, later) => :overlap(earlier.start, later.start)
@@ -344,10 +376,17 @@ fn Asked.uses(self, date: Day) -> Bool {
   @start / 1440 == date or (@end is some(end) and end / 1440 == date)
 }
 
+fn is_on(date: MonthDay, on: time.Date) -> Bool { (date.month, date.day) == (on.month, on.day) }
+
 // The rules in NOTES.md on which days get a window, with none of the slots. It looks at a week more
 // on each side, and may leave out any window, and not just the first or the last.
 fn model(position: Position, period: Validity, typed: Schedule) -> Verdict {
   dates = (period.start / 1440, (period.end - 1) / 1440)
+  calendar = utc.date(dates.0).through(utc.date(dates.1))
+  for date in typed.excepted {
+    if not calendar.any(each => is_on(date, each)) { return :stray_date(date) }
+  }
+
   var due = List<Asked>(), lost = List<Asked>(), has_days_off = false
   for shift in typed.shifts {
     for day in dates.0 - 7..dates.1 + 7 {
@@ -355,7 +394,8 @@ fn model(position: Position, period: Validity, typed: Schedule) -> Verdict {
       reaches_in =
         date < dates.0 <= day and window.nominal_end(position, shift.hours, day) > period.start
       if not (dates.0 <= date <= dates.1 or reaches_in) { continue }
-      if not shift.weekdays.any(weekday => Int(weekday) + 1 == utc.date(date).weekday()) {
+      if not shift.weekdays.any(weekday => Int(weekday) + 1 == utc.date(date).weekday())
+          or typed.excepted.any(excepted => is_on(excepted, utc.date(date))) {
         has_days_off = true
         continue
       }
@@ -481,14 +521,18 @@ fn ShortShift.shift(self) -> Shift {
   Shift { weekdays, hours: Hours { start: @start, end } }
 }
 
+type Holiday = Int where 2 <= it <= 5
+
 test "a working week matches it, anywhere" (
   place: samples.Place,
   first: NoticeDay,
   shifts: Few<ShortShift>,
+  holidays: List<Holiday>,
   seed: u32,
 ) {
   position = place.position()
-  typed = Schedule { shifts: shifts.map(short => short.shift()) }
+  excepted = holidays.first_items(2).map(later => utc.month_day(first + later))
+  typed = Schedule { shifts: shifts.map(short => short.shift()), excepted }
   times = edges_of(position, first, 8, typed)
   var rng = random.new(seed)
   for _ in 0..40 {

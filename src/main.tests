@@ -58,6 +58,26 @@ test "a whole session" with scenarios {
   })
 }
 
+test "a working week is drafted from one line" with scenarios {
+  with_tool(() => {
+    line = "MON-FRI 0800-1200 1300-1700, SAT 0800-1200 EXC MAR 26-29"
+    result = answer("EGLL; 2703220000; 2704032359; {line}; yes")
+    expect result.stdout == "MAR 22-25 30-31 APR 01-02 0800-1200 1300-1700\nAPR 03 0800-1200\n"
+
+    rows = result.stderr.lines().filter(row => row.ends_with("4h 00m"))
+    expect rows.map(row => row[..3]).join(" ")
+      == "MON MON TUE TUE WED WED THU THU TUE TUE WED WED THU THU FRI FRI SAT"
+  })
+}
+
+test "a night that runs on into a day off is shown whole" with scenarios {
+  with_tool(() => {
+    result = answer("EGLL; 2703242200; 2703290500; 2200-0500 EXC MAR 26; yes")
+    expect result.stdout == "MAR 24-25 27-28 2200-0500\n"
+    expect result.stderr.contains("THU  2027-03-25 2200  2027-03-26 0500  7h 00m")
+  })
+}
+
 test "a refused schedule can't be printed, until the validity is changed" with scenarios {
   with_tool(() => {
     refused = answer("EGLL; 2701102200; 2701120500; 2200-0600; yes")

@@ -14,10 +14,6 @@ import ./utc { ClockTime, Day }
 import ./validity { Validity }
 import ./window { Window }
 
-const months: List<Text> = [
-  "JAN", "FEB", "MAR", "APR", "MAY", "JUN", "JUL", "AUG", "SEP", "OCT", "NOV", "DEC",
-]
-
 spec fn span_of(window: Window) -> Span? { Span { start: window.start, end: window.end } }
 
 pub fn text(draft: Draft) -> Text {
@@ -163,7 +159,7 @@ fn Run.word(self) -> Text {
 fn month_word(month: time.Month) -> Text {
   claim reading.month_in(result) == month and reading.is_word(result)
 
-  months[month - 1]
+  utc.months[month - 1]
 }
 
 fn year_word(year: time.Year) -> Text {

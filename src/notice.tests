@@ -44,7 +44,7 @@ fn read_line(line: Str, opening: time.Date) -> (List<time.Date>, List<Text>)? {
 fn read_dates(words: [Text], opening: time.Date) -> List<time.Date>? {
   var dates = List<time.Date>(), year: Int? = none, month: Int? = none
   for word in words {
-    if months.find_where(name => name == word) is some(index) {
+    if utc.months.find_where(name => name == word) is some(index) {
       month = index + 1
     } else if word.size == 4 {
       year = try word.parse_digits(10)

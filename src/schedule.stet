@@ -1,14 +1,17 @@
 // The schedule, as it's typed:
 //
-//     schedule = [days] hours {hours} {"," days hours {hours}}
+//     schedule = [days] hours {hours} {"," days hours {hours}} ["EXC" dates {dates}]
 //     days     = "DLY" | "DAILY" | weekdays {weekdays}
 //     weekdays = weekday ["-" weekday]
 //     hours    = term ["-" | "TO"] ["NEXT"] term
 //     term     = clock | ("SR" | "SS") [("+" | "-" | "PLUS" | "MINUS") minutes]
+//     dates    = month range {range}
+//     range    = day ["-" day]
 //
 // A clock time has four digits and an offset at most three, which tells SR-0800 from SR-30.
+import time
 import ./sun
-import ./utc { ClockTime, Weekday }
+import ./utc { ClockTime, MonthDay, Weekday }
 
 pub type Offset = Int where -999 <= it <= 999
 
@@ -20,8 +23,8 @@ pub data Hours { start: Term, end: Term, says_next: Bool = false }
 // One of a part's windows, with that part's days.
 pub data Shift { weekdays: List<Weekday>, hours: Hours }
 
-// The shifts are in the order typed.
-pub data Schedule { shifts: List<Shift> }
+// Both lists are in the order typed.
+pub data Schedule { shifts: List<Shift>, excepted: List<MonthDay> = [] }
 
 pub table Reason | message: Str {
   no_days        | "Expected days: DLY, or weekdays such as MON-FRI or SAT SUN."
@@ -30,7 +33,11 @@ pub table Reason | message: Str {
   no_end         | "Expected an end: SR, SS, or a UTC time such as 1600."
   bad_clock      | "A time is HHMM or HH:MM, from 0000 to 2359."
   bad_offset     | "Expected an offset in minutes, of up to three digits, as in SR+30."
-  trailing       | "Expected another window, or a comma and other days."
+  trailing       | "Expected another window, a comma and other days, or EXC."
+  no_month       | "Expected a month, as in EXC MAR 26-29 APR 02."
+  bad_day        | "Expected a day that the month has, of two digits, as in APR 02."
+  backward       | "A range of days can't run backward."
+  after_dates    | "Expected another day or month. Excepted dates come last."
 }
 
 // The bytes of the line that can't be read. If the line stops too soon, it's the empty end of it.
@@ -45,9 +52,15 @@ pub fn parse(line: Str) -> Schedule {
     shifts.append(reader.shifts(days))
   }
 
+  has_dates = reader.eat("EXC")
+  excepted: List<MonthDay> = if has_dates { reader.dates() } else { [] }
+
   rest = reader.peek()
-  if not rest.text.is_empty() { fail rest.unreadable(:trailing) }
-  Schedule { shifts }
+  if not rest.text.is_empty() {
+    fail rest.unreadable(if has_dates { :after_dates } else { :trailing })
+  }
+
+  Schedule { shifts, excepted }
 }
 
 fn every_weekday() -> List<Weekday> { copy Weekday.all[..] }
@@ -64,7 +77,9 @@ pub fn mistake_so_far(line: Str) -> Unreadable? {
 }
 
 // The last part of one of these finishes any token that can be finished.
-const words: List<Text> = ["DLY", "DAILY", "SR", "SS", "PLUS", "MINUS", "TO", "NEXT", "000"]
+const words: List<Text> = ["DLY", "DAILY", "SR", "SS", "PLUS", "MINUS", "TO", "NEXT", "EXC"]
+  + ["000", "1", "9"]
+  + utc.months
   + Weekday.all.map(weekday => "{weekday.word}")
 
 // Returns the part that can't be read, unless the line only stops too soon.
@@ -183,4 +198,38 @@ fn Reader.minutes(edit self) -> Offset {
   if not token.is_offset() { fail token.unreadable(:bad_offset) }
   @at = token.end()
   token.text.parse_digits(10) else panic("an offset is digits")
+}
+
+fn Reader.dates(edit self) -> List<MonthDay> {
+  var dates = List<MonthDay>()
+  var month = @month() else fail @peek().unreadable(:no_month)
+  loop {
+    first = @day(month)
+    last = if @eat("-") { @day(month, from: first) } else { first }
+    for day in first..=last { dates.push_unique(MonthDay { month, day }) }
+    if not @peek().is_number() { month = @month() else return dates }
+  }
+}
+
+fn Reader.month(edit self) -> time.Month? {
+  for at, word in utc.months {
+    if @eat(word) { return at + 1 }
+  }
+
+  none
+}
+
+// It has every date that any year has.
+const leap_year = 2000
+
+fn Reader.day(edit self, month: time.Month, from: time.Day = 1) -> time.Day {
+  token = token_at(@line, @at)
+  day = token.text.parse_digits(10) else fail token.unreadable(:bad_day)
+  if token.text.size != 2 or not (1 <= day <= time.days_in_month(leap_year, month)) {
+    fail token.unreadable(:bad_day)
+  }
+
+  if day < from { fail token.unreadable(:backward) }
+  @at = token.end()
+  day
 }

@@ -52,6 +52,28 @@ test "a lone window needs no days, and is never marked on the way" (hours: Hours
   for size in 0..=line.size { expect mistake_so_far(line[..size]) is none }
 }
 
+test "excepted dates are kept in the order typed" {
+  dates = parse("SR-SS exc mar 26-28 Feb 29 APR 05 02-02 MAR 27").excepted
+  expect dates.map(date => "{date.month}/{date.day}").join(" ") == "3/26 3/27 3/28 2/29 4/5 4/2"
+}
+
+test "any range of dates can be typed, and is never marked on the way" (
+  month: time.Month,
+  a: time.Day,
+  b: time.Day,
+) {
+  (first, last) = (min(a, b), max(a, b))
+  line = "SR-SS EXC {utc.months[month - 1]} {first.zero_pad(2)}-{last.zero_pad(2)}"
+  if last > [31, 29, 31, 30, 31, 30, 31, 31, 30, 31, 30, 31][month - 1] {
+    expect parse(line) fails Unreadable { reason: :bad_day, .. }
+    return
+  }
+
+  expected = List.filled_by(last - first + 1, at => MonthDay { month, day: first + at })
+  expect parse(line).excepted == expected
+  for size in 0..=line.size { expect mistake_so_far(line[..size]) is none }
+}
+
 // Returns each window's days.
 fn days_of(line: Str) -> Text {
   parse(line).shifts.map(shift => shift.weekdays.map(weekday => weekday.word).join(" ")).join("; ")
@@ -91,11 +113,24 @@ expect marked("DLY MON SR-SS") == "DLY [MON] SR-SS no_start"
 expect marked("MON SR-SS TUE SR-SS") == "MON SR-SS [TUE] SR-SS trailing"
 expect marked("0800-1200 1300") == "0800-1200 1300[] no_end"
 expect marked("0800-1200 SX-SS") == "0800-1200 [SX]-SS trailing"
+expect marked("EXC MAR 26") == "[EXC] MAR 26 no_start"
+expect marked("SR-SS EXC") == "SR-SS EXC[] no_month"
+expect marked("SR-SS EXC 2027 MAR 26") == "SR-SS EXC [2027] MAR 26 no_month"
+expect marked("SR-SS EXC MAR APR 02") == "SR-SS EXC MAR [APR] 02 bad_day"
+expect marked("0800-1200 EXC FEB 30") == "0800-1200 EXC FEB [30] bad_day"
+expect marked("SR-SS EXC APR 29-31") == "SR-SS EXC APR 29-[31] bad_day"
+expect marked("SR-SS EXC APR 00") == "SR-SS EXC APR [00] bad_day"
+expect marked("SR-SS EXC APR 2") == "SR-SS EXC APR [2] bad_day"
+expect marked("SR-SS EXC MAR 30-APR 02") == "SR-SS EXC MAR 30-[APR] 02 bad_day"
+expect marked("SR-SS EXC MAR 29-26") == "SR-SS EXC MAR 29-[26] backward"
+expect marked("SR-SS EXC MAR 26, SAT SR-SS") == "SR-SS EXC MAR 26[,] SAT SR-SS after_dates"
 expect marked("SR-SS\n") == "SR-SS[\n] trailing"
 
 test "a mistake is marked as soon as it's typed" {
   expect mistake_so_far(each("SX", "25", "SR+x", "SR-SS x", "0800-166", "08:7")) is not none
   expect mistake_so_far(each("MOM", "MON-FRO", "MON-0", "SR-SS, 1", "SR-SS, SR")) is not none
+  expect mistake_so_far("SR-SS EXC " + each("MO", "FEB 3", "MAR 4", "MAR 2 ", "MAR 20-1"))
+    is not none
 }
 
 test "the marked part is always in the line" (pieces: List<u8>, noise: Text) {

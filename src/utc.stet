@@ -27,6 +27,18 @@ pub fn next_at(clock: ClockTime, after: Minute) -> Minute {
 
 pub fn date(day: Day) -> time.Date { time.Date.from_day_number(day) }
 
+pub const months: List<Text> = [
+  "JAN", "FEB", "MAR", "APR", "MAY", "JUN", "JUL", "AUG", "SEP", "OCT", "NOV", "DEC",
+]
+
+// A date in any year.
+pub data MonthDay { month: time.Month, day: time.Day }
+
+pub fn month_day(day: Day) -> MonthDay {
+  calendar = date(day)
+  MonthDay { month: calendar.month, day: calendar.day }
+}
+
 pub table Weekday | word: Str {
   monday          | "MON"
   tuesday         | "TUE"
