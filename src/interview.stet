@@ -159,7 +159,10 @@ fn ask_until_approved(edit asker: Asker, place: Aerodrome, period: Validity) -> 
     approved.validity == period and is_agreed(approved, place, period)
   }
 
-  say("A schedule is a start and an end, as in SR+30-SS, SS-15 to 0600 or 0800-1600 (UTC).")
+  say("A window is a start and an end, as in SR+30-SS, SS-15 to 0600 or 0800-1600 (UTC).")
+  say("A schedule has one or more, DLY or on weekdays, and may end with dates to leave out:")
+  say("  MON-FRI SR+30-1200 1300-SS, SAT SUN 0800-1200 EXC MAR 26-29 APR 02")
+  say("Days are UTC: a window's day is the UTC date on which it starts.")
   loop {
     daily = try ask_schedule(edit asker)
     drafted = draft.plan(place.position(), period, daily) catch refusal {

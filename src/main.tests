@@ -37,7 +37,10 @@ test "a whole session" with scenarios {
           The validity is in UTC, as in 2027-01-10 0600 or 2701100600.
           Valid from: 2027-01-10 0000
           Valid until: 2701112359
-          A schedule is a start and an end, as in SR+30-SS, SS-15 to 0600 or 0800-1600 (UTC).
+          A window is a start and an end, as in SR+30-SS, SS-15 to 0600 or 0800-1600 (UTC).
+          A schedule has one or more, DLY or on weekdays, and may end with dates to leave out:
+            MON-FRI SR+30-1200 1300-SS, SAT SUN 0800-1200 EXC MAR 26-29 APR 02
+          Days are UTC: a window's day is the UTC date on which it starts.
           Daily schedule: SR+30-SX
             SR+30-SX
                   ^^
@@ -194,6 +197,18 @@ test "on a terminal, a mistake is marked before Enter and can be mended in place
     press(app, "\u{7f}S\r", "Print this schedule?")
     press(app, "y\r", "JAN 10 0835-1614")
     expect app.wait_for_exit(1s) == 0
+  })
+}
+
+test "an unfinished working week isn't marked, but a date that no year has is" with scenarios {
+  with_tool(() => {
+    app = at_schedule_prompt()
+    press(app, "mon-fri SR-SS, SA", "Daily schedule: mon-fri SR-SS, SA")
+    expect underlined(app) == ""
+    press(app, "T 0800-1200 EXC FEB 2", "SAT 0800-1200 EXC FEB 2")
+    expect underlined(app) == ""
+    press(app, "\u{7f}30", "SAT 0800-1200 EXC FEB 30")
+    expect underlined(app) == "30"
   })
 }
 

@@ -46,3 +46,13 @@ def check(code, until, schedule, count):
 check("EGLL", "2099-12-31 2359", "SR+30-SS", 36525)
 check("EGLL", "2099-12-31 1200", "SS-SR", 36524)
 check("VGHS", "2099-12-31 2359", "SR-SS", 36525)  # Its sunrise crosses midnight UTC twice a year.
+
+# The working week: two windows from Monday to Friday and one on Saturday, less the holidays.
+dates = (datetime(2000, 1, 1) + timedelta(days=later) for later in range(36525))
+worked = [date for date in dates if (date.month, date.day) not in [(2, 29), (12, 25), (12, 26)]]
+check(
+    "EGLL",
+    "2099-12-31 2359",
+    "MON-FRI SR+30-1200 1300-SS, SAT 0800-1200 EXC DEC 25-26 FEB 29",
+    sum([2, 2, 2, 2, 2, 1, 0][date.weekday()] for date in worked),
+)
