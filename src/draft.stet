@@ -1,4 +1,6 @@
 // A schedule's windows over a whole validity, or the reason why it's refused.
+part proofs/draft
+
 import time
 import ./reading
 import ./schedule { Hours, Schedule, Shift }
@@ -88,6 +90,85 @@ spec fn is_asked_for(
     }
 }
 
+// Of all the days there are, each that's due and isn't off has its window. The only ones that may
+// be left out are wholly outside the validity, on a date that another window uses.
+spec fn has_due_days(
+  position: Position,
+  validity: Validity,
+  schedule: Schedule,
+  shift: Shift,
+  windows: [Window],
+) -> Bool {
+  every day: Day {
+    if is_due(position, validity, shift.hours, day)
+        and window.nominal_start(position, shift.hours, day) returns start
+        and is_worked(schedule, shift, start) {
+      (any each in windows {
+        each.start == start and each.is_for(shift.hours, position, day)
+      })
+        or (start >= validity.end and any each in windows { is_same_date(each.end, start) })
+        or (window.on_day(position, shift.hours, day) returns early
+          and early.end <= validity.start
+          and any each in windows { is_same_date(each.start, start) })
+    }
+  }
+}
+
+// Whatever the rule on first and last dates, a start that comes on a working day while the notice
+// is valid is never passed over.
+spec fn has_clock_starts(
+  validity: Validity,
+  schedule: Schedule,
+  shift: Shift,
+  windows: [Window],
+) -> Bool {
+  every minute in validity.start..validity.end {
+    if shift.hours.start is :clock(clock)
+        and minute.floor_mod(1440) == clock
+        and is_worked(schedule, shift, minute) {
+      any each in windows { each.start == minute }
+    }
+  }
+}
+
+// Nor is a start by the sun, even if its sunrise or sunset is missing.
+spec fn has_sun_starts(
+  position: Position,
+  validity: Validity,
+  schedule: Schedule,
+  shift: Shift,
+  windows: [Window],
+) -> Bool {
+  every day: Day {
+    if shift.hours.start is :sun(event, offset)
+        and sun.occurrence(position, event, day) returns found
+        and validity.start <= found.minute + offset < validity.end
+        and is_worked(schedule, shift, found.minute + offset) {
+      found.missing is none and any each in windows { each.start == found.minute + offset }
+    }
+  }
+}
+
+// None of the validity's own days loses a window that would reach into the validity, whether or not
+// that window can be made, unless it would start on a day off.
+spec fn has_own_days(
+  position: Position,
+  validity: Validity,
+  schedule: Schedule,
+  shift: Shift,
+  windows: [Window],
+) -> Bool {
+  every day in validity.start.floor_div(1440)..validity.end.ceil_div(1440) {
+    if window.nominal_start(position, shift.hours, day) returns start
+        and window.nominal_end(position, shift.hours, day) returns end
+        and start < validity.end
+        and end > validity.start
+        and is_worked(schedule, shift, start) {
+      any each in windows { each.start == start and each.end == end }
+    }
+  }
+}
+
 // Returns the windows in order, or fails for the earliest one that can't be allowed. An early day
 // whose window can't be made is the last fault to be named, as its date may be before the validity.
 pub fn plan(position: Position, validity: Validity, schedule: Schedule) -> Draft {
@@ -101,68 +182,13 @@ pub fn plan(position: Position, validity: Validity, schedule: Schedule) -> Draft
     }
   }
 
-  // Of all the days there are, each that's due and isn't off has its window. The only ones that may
-  // be left out are wholly outside the validity, on a date that another window uses.
+  // Days off take away no other window, and nor does anything else.
   claim if succeeds {
     every shift in schedule.shifts {
-      every day: Day {
-        if is_due(position, validity, shift.hours, day)
-            and window.nominal_start(position, shift.hours, day) returns start
-            and is_worked(schedule, shift, start) {
-          (any each in result.windows {
-            each.start == start and each.is_for(shift.hours, position, day)
-          })
-            or (start >= validity.end
-              and any each in result.windows { is_same_date(each.end, start) })
-            or (window.on_day(position, shift.hours, day) returns early
-              and early.end <= validity.start
-              and any each in result.windows { is_same_date(each.start, start) })
-        }
-      }
-    }
-  }
-
-  // Whatever the rule on days, a start that comes on a working day while the notice is valid is
-  // never passed over, and nor is a sunrise or a sunset that's missing then.
-  claim if succeeds {
-    every shift in schedule.shifts {
-      every minute in validity.start..validity.end {
-        if shift.hours.start is :clock(clock)
-            and minute.floor_mod(1440) == clock
-            and is_worked(schedule, shift, minute) {
-          any each in result.windows { each.start == minute }
-        }
-      }
-    }
-  }
-
-  claim if succeeds {
-    every shift in schedule.shifts {
-      every day: Day {
-        if shift.hours.start is :sun(event, offset)
-            and sun.occurrence(position, event, day) returns found
-            and validity.start <= found.minute + offset < validity.end
-            and is_worked(schedule, shift, found.minute + offset) {
-          found.missing is none
-            and any each in result.windows { each.start == found.minute + offset }
-        }
-      }
-    }
-  }
-
-  // None of the validity's own days loses a window that would reach into the validity, whether or
-  // not that window can be made, unless it would start on a day off.
-  claim if succeeds {
-    every shift in schedule.shifts {
-      every day in validity.start.floor_div(1440)..validity.end.ceil_div(1440) {
-        if window.nominal_start(position, shift.hours, day) returns start
-            and window.nominal_end(position, shift.hours, day) returns end
-            and start < validity.end
-            and end > validity.start
-            and is_worked(schedule, shift, start) {
-          any each in result.windows { each.start == start and each.end == end }
-        }
-      }
+      has_due_days(position, validity, schedule, shift, result.windows)
+        and has_clock_starts(validity, schedule, shift, result.windows)
+        and has_sun_starts(position, validity, schedule, shift, result.windows)
+        and has_own_days(position, validity, schedule, shift, result.windows)
     }
   }
 
@@ -224,17 +250,18 @@ pub fn plan(position: Position, validity: Validity, schedule: Schedule) -> Draft
   }
 
   daily = slots_of(position, validity, schedule)
-  slots = daily.filter(slot => not is_day_off(schedule, schedule.shifts[slot.shift], slot.date()))
-  due = slots.filter(slot => not slot.is_lost(position, validity))
-  windows = windows_of(position, validity, without_past(position, validity, schedule, due))
+  slots = without_days_off(position, validity, schedule, daily)
+  prove has_every_worked_day(position, validity, schedule, slots)
+  proof slots_ask_for_their_windows(position, validity, schedule, slots)
+  windows = scheduled_windows(position, validity, schedule, slots)
   if windows.is_empty() {
+    proof nothing_is_due(position, validity, schedule, slots)
     fail if slots.size < daily.size { Refusal.only_days_off } else { Refusal.no_windows }
   }
 
-  for slot in slots {
-    if slot.date() < validity.first_day() { _ = slot.window(position) }
-  }
-
+  check_early_days(position, validity, slots)
+  prove every slot in slots { is_settled(position, validity, slot, windows) }
+  proof nothing_is_lost(position, validity, schedule, slots, windows)
   Draft { validity, windows }
 }
 
@@ -249,7 +276,76 @@ fn touches(validity: Validity, date: MonthDay) -> Bool {
 }
 
 fn is_day_off(schedule: Schedule, shift: Shift, date: Day) -> Bool {
+  claim result == not is_worked(schedule, shift, date * 1440)
+
   not shift.weekdays.has(utc.weekday(date)) or schedule.excepted.has(utc.month_day(date))
+}
+
+fn without_days_off(
+  position: Position,
+  validity: Validity,
+  schedule: Schedule,
+  slots: [Slot],
+) -> List<Slot> {
+  proved require is_in_order(slots)
+  proved require every slot in slots { is_slot(position, validity, schedule, slot) }
+  claim is_in_order(result) and (result.size < slots.size or result == slots)
+  claim every slot in result { is_worked_slot(position, validity, schedule, slot) }
+  claim every slot in slots {
+    if is_worked(schedule, schedule.shifts[slot.shift], slot.start) { result.has(slot) }
+  }
+
+  slots.filter(slot => not is_day_off(schedule, schedule.shifts[slot.shift], slot.date()))
+}
+
+// Returns the windows of the slots that are due, less those that may be left out.
+fn scheduled_windows(
+  position: Position,
+  validity: Validity,
+  schedule: Schedule,
+  slots: [Slot],
+) -> List<Window> {
+  proved require is_in_order(slots)
+  proved require every slot in slots { is_timely(position, validity, slot) }
+  claim if fails refusal { is_fault_of(position, validity, slots, refusal) }
+  claim if succeeds { is_fit(validity, result) }
+  claim if succeeds {
+    every each in result {
+      any slot in slots { makes(position, slot, each) }
+    }
+  }
+
+  claim if succeeds {
+    every slot in slots {
+      if is_due(position, validity, slot.hours, slot.day) {
+        is_settled(position, validity, slot, result)
+      }
+    }
+  }
+
+  due = slots.filter(slot => not slot.is_lost(position, validity))
+  prove every slot in slots {
+    if is_due(position, validity, slot.hours, slot.day) { due.has(slot) }
+  }
+
+  prove every slot in due { slots.has(slot) }
+  windows_of(position, validity, without_past(position, validity, schedule, due))
+}
+
+// Fails for the first early day whose window can't be made.
+fn check_early_days(position: Position, validity: Validity, slots: [Slot]) {
+  proved require every slot in slots { is_timely(position, validity, slot) }
+  claim if succeeds {
+    every slot in slots { is_due(position, validity, slot.hours, slot.day) }
+  }
+
+  claim if fails refusal {
+    refusal is :bad_window(_, _) and is_fault_of(position, validity, slots, refusal)
+  }
+
+  for slot in slots {
+    if slot.date() < validity.first_day() { _ = slot.window(position) }
+  }
 }
 
 // One shift on one day, with the minute when its window would start. `shift` is the shift's place
@@ -281,23 +377,74 @@ fn Slot.is_past(self, position: Position, validity: Validity) -> Bool {
 // With its offset, a sun term is never this many dates from its solar day.
 const search_days = 3
 
-// Returns a slot for each shift's days that are due or early, in order of their starts. Where the
-// sun rises or sets near midnight UTC, a shift can start twice on a date, or not at all.
+// Returns a slot for each shift's days that are due or early, in order of their starts.
 fn slots_of(position: Position, validity: Validity, schedule: Schedule) -> List<Slot> {
-  first_date = validity.first_day()
-  last_date = validity.last_day()
-  var slots = List<Slot>()
-  for at, shift in schedule.shifts {
-    hours = shift.hours
-    for day in first_date - search_days..=last_date + search_days {
-      slot = Slot { shift: at, hours, day, start: window.nominal_start(position, hours, day) }
-      is_under_way = slot.date() < first_date <= day
-        and window.nominal_end(position, hours, day) > validity.start
-      if first_date <= slot.date() <= last_date or is_under_way { slots.push(slot) }
+  claim is_in_order(result)
+  claim every slot in result { is_slot(position, validity, schedule, slot) }
+  claim every at, shift in schedule.shifts {
+    every day: Day {
+      if is_wanted(position, validity, shift.hours, day) { has_slot(result, at, day) }
     }
   }
 
+  var slots = List<Slot>()
+  for at, shift in schedule.shifts {
+    invariant every slot in slots {
+      slot.shift < at and is_slot(position, validity, schedule, slot)
+    }
+
+    invariant slots.all_distinct(slot => (slot.start, slot.shift))
+    invariant every i in 0..at {
+      every day: Day {
+        if is_wanted(position, validity, schedule.shifts[i].hours, day) { has_slot(slots, i, day) }
+      }
+    }
+
+    slots.append(shift_slots(position, validity, at, shift.hours))
+  }
+
+  spec as_typed = slots
   slots.sort_by(slot => (slot.start, slot.shift))
+  proof permutation_distinct(slots, as_typed, slot => (slot.start, slot.shift))
+  proof permutation_has_same_items(slots, as_typed)
+  slots
+}
+
+// Where the sun rises or sets near midnight UTC, a shift can start twice on a date, or not at all.
+fn shift_slots(position: Position, validity: Validity, shift: Size, hours: Hours) -> List<Slot> {
+  claim result.all_distinct(slot => slot.start)
+  claim every slot in result {
+    slot.shift == shift and slot.hours == hours and is_timely(position, validity, slot)
+  }
+
+  claim every day: Day {
+    if is_wanted(position, validity, hours, day) { has_slot(result, shift, day) }
+  }
+
+  first_date = validity.first_day()
+  last_date = validity.last_day()
+  var slots = List<Slot>()
+  for day in first_date - search_days..last_date + search_days + 1 {
+    invariant slots.all_distinct(slot => slot.start)
+    invariant every slot in slots {
+      slot.shift == shift
+        and slot.hours == hours
+        and slot.day < day
+        and is_timely(position, validity, slot)
+    }
+
+    invariant every earlier: Day {
+      if earlier < day and is_wanted(position, validity, hours, earlier) {
+        has_slot(slots, shift, earlier)
+      }
+    }
+
+    slot = Slot { shift, hours, day, start: window.nominal_start(position, hours, day) }
+    is_under_way =
+      slot.date() < first_date <= day and window.nominal_end(position, hours, day) > validity.start
+    if first_date <= slot.date() <= last_date or is_under_way { slots.push(slot) }
+  }
+
   slots
 }
 
@@ -309,6 +456,16 @@ fn without_past(
   schedule: Schedule,
   slots: [Slot],
 ) -> List<Slot> {
+  proved require is_in_order(slots)
+  proved require every slot in slots { is_timely(position, validity, slot) }
+  claim is_in_order(result) and every slot in result { slots.has(slot) }
+  claim every slot in slots {
+    result.has(slot)
+      or (has_ended(position, validity, slot) and any kept in result {
+        is_same_date(kept.start, slot.start) and kept.start < validity.end
+      })
+  }
+
   is_date_used = slots.any(
     slot => slot.date() == validity.first_day()
       and slot.start < validity.end
@@ -332,8 +489,29 @@ fn without_past(
 // Makes the slots' windows, or fails for the first that can't be allowed. Those that start once the
 // validity has ended are left out, if the last that's kept uses their date.
 fn windows_of(position: Position, validity: Validity, slots: [Slot]) -> List<Window> {
+  proved require is_in_order(slots)
+  proved require every slot in slots { is_timely(position, validity, slot) }
+  claim if fails refusal { is_fault_of(position, validity, slots, refusal) }
+  claim if succeeds { is_fit(validity, result) }
+  claim if succeeds {
+    every each in result {
+      any slot in slots { makes(position, slot, each) }
+    }
+  }
+
+  claim if succeeds {
+    every slot in slots {
+      (any each in result { makes(position, slot, each) })
+        or (slot.start >= validity.end
+          and any each in result { is_same_date(each.end, slot.start) })
+    }
+  }
+
   var windows = List<Window>()
-  for slot in slots {
+  for at, slot in slots {
+    invariant windows.size == at and is_fit(validity, windows)
+    invariant every i, each in windows { makes(position, slots[i], each) }
+
     if slot.start >= validity.end
         and windows.last() is some(previous)
         and utc.day_of(previous.end) == validity.last_day() {
