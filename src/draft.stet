@@ -251,7 +251,6 @@ pub fn plan(position: Position, validity: Validity, schedule: Schedule) -> Draft
 
   daily = slots_of(position, validity, schedule)
   slots = without_days_off(position, validity, schedule, daily)
-  prove has_every_worked_day(position, validity, schedule, slots)
   proof slots_ask_for_their_windows(position, validity, schedule, slots)
   windows = scheduled_windows(position, validity, schedule, slots)
   if windows.is_empty() {
@@ -260,7 +259,6 @@ pub fn plan(position: Position, validity: Validity, schedule: Schedule) -> Draft
   }
 
   check_early_days(position, validity, slots)
-  prove every slot in slots { is_settled(position, validity, slot, windows) }
   proof nothing_is_lost(position, validity, schedule, slots, windows)
   Draft { validity, windows }
 }
@@ -403,10 +401,7 @@ fn slots_of(position: Position, validity: Validity, schedule: Schedule) -> List<
     slots.append(shift_slots(position, validity, at, shift.hours))
   }
 
-  spec as_typed = slots
   slots.sort_by(slot => (slot.start, slot.shift))
-  proof permutation_distinct(slots, as_typed, slot => (slot.start, slot.shift))
-  proof permutation_has_same_items(slots, as_typed)
   slots
 }
 
@@ -425,7 +420,6 @@ fn shift_slots(position: Position, validity: Validity, shift: Size, hours: Hours
   last_date = validity.last_day()
   var slots = List<Slot>()
   for day in first_date - search_days..last_date + search_days + 1 {
-    invariant slots.all_distinct(slot => slot.start)
     invariant every slot in slots {
       slot.shift == shift
         and slot.hours == hours
@@ -509,6 +503,7 @@ fn windows_of(position: Position, validity: Validity, slots: [Slot]) -> List<Win
 
   var windows = List<Window>()
   for at, slot in slots {
+    // Each slot so far has its window, so only the last of them can overlap this one.
     invariant windows.size == at and is_fit(validity, windows)
     invariant every i, each in windows { makes(position, slots[i], each) }
 

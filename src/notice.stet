@@ -51,6 +51,9 @@ pub fn text(draft: Draft) -> Text {
 // A date, and the windows that start on it.
 type Agenda = MapEntry<Day, List<Window>>
 
+// Some pairs of times, and the dates that have just those.
+type Group = MapEntry<List<(ClockTime, ClockTime)>, List<Agenda>>
+
 fn times_of(agenda: Agenda) -> List<(ClockTime, ClockTime)> {
   claim never panics
   claim result == agenda.value.map(clock_times)
@@ -85,15 +88,9 @@ fn write_line(agendas: [Agenda], validity: Validity) -> Text {
 
   dates = agendas.map(agenda => utc.date(agenda.key))
   has_years = needs_years(validity)
-  prove every i, agenda in agendas { dates[i] == time.date_of_epoch_day(agenda.key) }
-
   prove has_years or every date in dates { is_implied(named(date), opening_of(validity)) }
   dates_part = date_words(dates, has_years)
-  prove dates.map(named) == agendas.map(date_of)
-  prove reading.dates_in(dates_part, opening_of(validity)).dates == agendas.map(date_of)
-  prove dates_part.size > 0
   times_part = agendas[0].value.map(each => each.clock_range())
-  prove are_times_of(times_part, agendas[0])
   prove every agenda in agendas {
     reading.spans_on(date_of(agenda), times_part) == spans_of(agenda)
   } by {

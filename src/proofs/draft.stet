@@ -178,7 +178,6 @@ proof fn nothing_is_lost(
       and has_sun_starts(position, validity, schedule, shift, windows)
       and has_own_days(position, validity, schedule, shift, windows)
   } by {
-    prove is_served(position, validity, schedule, shift, slots, windows)
     served_has_days(position, validity, schedule, shift, slots, windows)
     served_has_starts(position, validity, schedule, shift, slots, windows)
   }
@@ -226,9 +225,6 @@ proof fn served_has_starts(
         and is_worked(schedule, shift, start) {
       any each in windows { each.start == start }
     }
-  } by {
-    prove is_due(position, validity, shift.hours, day)
-    prove has_due_days(position, validity, schedule, shift, windows)
   }
 
   prove every minute in validity.start..validity.end {

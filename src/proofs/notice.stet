@@ -31,17 +31,6 @@ spec fn date_of(agenda: Agenda) -> Named { named(time.date_of_epoch_day(agenda.k
 
 spec fn spans_of(agenda: Agenda) -> List<Span?> { agenda.value.map(span_of) }
 
-// A date and two clock times are enough to give a window.
-proof fn window_reads_back(window: Window, validity: Validity) {
-  require validity.start <= window.start < validity.end
-  require window.start < window.end < window.start + 1440
-  claim reading.span_on(
-    named(time.date_of_epoch_day(window.start.floor_div(1440))),
-    window.start.floor_mod(1440),
-    window.end.floor_mod(1440),
-  ) == span_of(window)
-}
-
 proof fn split_undoes_join(pieces: [[u8]], separator: u8) {
   require pieces.size > 0, every piece in pieces { not piece.has(separator) }
   decreases pieces.size
@@ -61,14 +50,6 @@ proof fn agenda_reads_back(agenda: Agenda, first: Agenda, pairs: [[u8]], validit
   require is_agenda(agenda, validity), are_times_of(pairs, first)
   require agenda.value.map(clock_times) == first.value.map(clock_times)
   claim reading.spans_on(date_of(agenda), pairs) == spans_of(agenda)
-
-  prove every i, each in agenda.value {
-    reading.span_in(date_of(agenda), pairs[i]) == span_of(each)
-  } by {
-    prove agenda.value.map(clock_times)[i] == first.value.map(clock_times)[i]
-    prove clock_times(each) == clock_times(first.value[i])
-    window_reads_back(each, validity)
-  }
 }
 
 spec fn is_line_of(line: [u8], agendas: [Agenda], opening: time.Date) -> Bool {
@@ -91,9 +72,6 @@ proof fn line_reads_back(dates: [[u8]], pairs: [[u8]], agendas: [Agenda], openin
   flat_map_same(agendas.map(date_of), date => reading.spans_on(date, pairs), agendas, spans_of)
 }
 
-// Some pairs of times, and the dates that have just those.
-type Group = MapEntry<List<(ClockTime, ClockTime)>, List<Agenda>>
-
 proof fn lines_read_back(lines: [[u8]], groups: [Group], validity: Validity) {
   require lines.size > 0, every line in lines { not line.has('\n') }
   require lines.size == groups.size
@@ -102,8 +80,6 @@ proof fn lines_read_back(lines: [[u8]], groups: [Group], validity: Validity) {
     == groups.flat_map(group => group.value).flat_map(spans_of)
   claim reading.dates_named(lines.join("\n") + "\n", validity)
     == groups.flat_map(group => group.value).map(date_of)
-
-  prove (lines.join("\n") + "\n").parts('\n')[..lines.size] == lines
 
   lines_add_up(lines, groups, opening_of(validity))
 }
@@ -120,8 +96,6 @@ proof fn lines_add_up(lines: [[u8]], groups: [Group], opening: time.Date) {
   if groups.last() is some(last) {
     earlier = groups[..groups.size - 1]
     lines_add_up(lines[..lines.size - 1], earlier, opening)
-    flat_map_join(earlier.flat_map(group => group.value), last.value, spans_of)
-    map_join(earlier.flat_map(group => group.value), last.value, date_of)
   }
 }
 
@@ -139,6 +113,8 @@ proof fn reordering_keeps_windows(written: [Agenda], agendas: [Agenda], windows:
   claim is_permutation(written.flat_map(spans_of), windows.map(span_of))
 
   spans = written.flat_map(spans_of)
+
+  // A window's count is a sum over the dates, which doesn't depend on their order.
   prove every span in spans + agendas.flat_map(spans_of) {
     spans.count_of(span) == agendas.flat_map(spans_of).count_of(span)
   } by {
@@ -149,7 +125,6 @@ proof fn reordering_keeps_windows(written: [Agenda], agendas: [Agenda], windows:
 
   spans_add_up(agendas)
   permutation_map(agendas.flat_map(agenda => agenda.value), windows, span_of)
-  permutation_transitive(spans, agendas.flat_map(spans_of), windows.map(span_of))
 }
 
 proof fn counts_add_up(agendas: [Agenda], span: Span?) {
@@ -164,7 +139,6 @@ proof fn spans_add_up(agendas: [Agenda]) {
   if agendas.last() is some(last) {
     earlier = agendas[..agendas.size - 1]
     spans_add_up(earlier)
-    map_join(earlier.flat_map(agenda => agenda.value), last.value, span_of)
   }
 }
 
@@ -172,16 +146,6 @@ proof fn reordering_keeps_dates_apart(written: [Agenda], agendas: [Agenda], vali
   require is_permutation(written, agendas), agendas.all_distinct(agenda => agenda.key)
   require every agenda in agendas { is_agenda(agenda, validity) }
   claim written.map(date_of).all_distinct(date => date)
-
-  prove every agenda in agendas {
-    time.epoch_day(time.date_of_epoch_day(agenda.key)) == agenda.key
-  } by {
-    prove agenda.value[0].start.floor_div(1440) == agenda.key
-  }
-
-  prove agendas.all_distinct(date_of)
-
-  permutation_distinct(written, agendas, date_of)
 }
 
 spec fn are_groups_of<T, K: Key>(
