@@ -1,9 +1,9 @@
 # Sunrise Schedule Drafter
 
-Drafts the daily schedule of a notice to airmen from sunrise, sunset and UTC clock times. It asks
-for an aerodrome, the notice's validity and a schedule, and shows each day's window in a table. Once
-you say yes, it prints the schedule text. A schedule is refused if it doesn't fit the validity, or
-if its windows overlap.
+Drafts the schedule of a notice to airmen from sunrise, sunset and UTC clock times. It asks for an
+aerodrome, the notice's validity and a schedule, and shows each window in a table, with its weekday.
+Once you say yes, it prints the schedule text. A schedule is refused if it doesn't fit the validity,
+or if its windows overlap.
 
     stet build      # writes tmp/main
     tmp/main
@@ -20,8 +20,9 @@ The questions and the table go to standard error, and only this goes to standard
     DEC 07-10 16-19 1200-1553
     DEC 11-15 1200-1552
 
-Each line has the dates that share their times. A date is the UTC date on which its window starts,
-so `JAN 10 2200-0600` ends on the 11th. Years are written only if the validity has some date twice.
+Each line has the dates whose windows all agree, and then those windows, as in
+`MAR 22-25 0800-1200 1300-1700`. A date is the UTC date on which a window starts, so
+`JAN 10 2200-0600` ends on the 11th. Years are written only if the validity has some date twice.
 
 The exit code is 0 if the text was printed, 1 if you left without it, 2 for a bad option, catalog
 or input stream, and 3 if the table or the text couldn't be written.
@@ -37,6 +38,17 @@ The validity's ends are in UTC, as `2027-01-10 0600` or `2701100600`, in the yea
 | `SR-1200` | from sunrise to 1200: a time has four digits, and an offset up to three |
 | `SR to next 0600` | from sunrise to the following 0600, even if that's 18 hours or more |
 | `DLY SR MINUS30-SS PLUS30` | a notice's own words work too |
+
+A working week has several windows, weekdays and dates to leave out:
+
+    MON-FRI SR+30-1200 1300-SS, SAT 0800-1200 EXC MAR 26-29 APR 02
+
+- Commas separate its parts. A part is its days, and then one or more windows, in any order.
+- The days are `DLY`, `DAILY`, or weekdays and ranges, as in `WED SAT-MON`. Only the first part may
+  leave them out, and it's then daily.
+- The dates after `EXC` are days off for every part, in every year. Each has to be in the validity.
+- **Days are UTC.** A window's day is the UTC date on which it starts, so Sydney's Monday daylight
+  is `SUN SR-SS`. A window that runs on into a day off stays whole.
 
 **Sunrise is rounded up to the minute, and sunset down.** Both are for the sun's upper edge on a
 sea-level horizon, with standard refraction, so they can differ from a state's published tables.
@@ -55,23 +67,27 @@ Proved, for every input:
   sun is up and wasn't a minute before, and sunset the reverse. `SR-SS` takes both from one local
   day, and `SS-SR` ends on the next. Between a clock time and the sun, a window ends at the first
   chance, and one that has closed up by under six hours isn't stretched into the next day.
-- **Their days.** Each day whose window would start on one of the validity's dates has that window,
-  unless it's wholly outside the validity on a date that another window uses. So a schedule is never
-  accepted by dropping a start that comes during the validity, even one whose sunrise or sunset is
-  missing. Nor is one accepted by dropping a window that would reach into the validity from the UTC
-  date before, if it's for one of the validity's own days at the aerodrome. That holds even if the
-  window lacks its sunrise or sunset, or would last 24 hours or more.
+- **Days off.** No window starts on a weekday that its part doesn't list, or on an excepted date.
+  The rest of this list holds for every window of every part that wouldn't start on such a day.
+- **Their days.** Each window that would start on one of the validity's dates is there, unless it's
+  wholly outside the validity on a date that another window uses. So a schedule is never accepted by
+  dropping a start that comes during the validity, even one whose sunrise or sunset is missing. Nor
+  is one accepted by dropping a window that would reach into the validity from the UTC date before,
+  if it's for one of the validity's own days at the aerodrome. That holds even if the window lacks
+  its sunrise or sunset, or would last 24 hours or more.
 - **Refusals.** A window that's refused as outside the validity, too long or not ending after it
   starts really is, and two that are said to overlap really do. A sunrise or a sunset that's said to
   be missing is one that a window on those days needs, and on the date that's named the sun is down
-  at a local noon, or up at a local midnight.
-- **The text.** Read back with nothing but the validity, it gives each window once, and no other.
-  src/reading.stet says how it's read. Writing it never panics.
+  at a local noon, or up at a local midnight. None of those is for a window that would start on a
+  day off. If it's said that there's no window, none would start on the validity's dates. An
+  excepted date that the validity doesn't touch is always refused, ahead of any other fault.
+- **The text.** Read back with nothing but the validity, it gives each window once, and no other,
+  and names no date twice. src/reading.stet says how it's read. Writing it never panics.
 - **Approval.** Text is printed at most once, and only if the last answer on whether to print it was
   `y` or `yes`, in any case. It's the text of the draft whose table was written to standard error,
-  with no failure, just before that question. The table's rows read as that draft's starts and ends,
-  and the draft is for the aerodrome, validity and schedule that were last given. Nothing else can
-  write to standard output but the option parser, as for `--help`, and the line editor.
+  with no failure, just before that question. The table's rows read as that draft's weekdays, starts
+  and ends, and the draft is for the aerodrome, validity and schedule that were last given. Nothing
+  else can write to standard output but the option parser, as for `--help`, and the line editor.
 
 Where the proofs stop:
 - They take the program's formula for the sun as the truth, and look for one sunrise and one sunset
@@ -90,7 +106,8 @@ Only tested:
 - The formula for the sun, against a second one at all latitudes, and that SR to SS has no darkness.
 - That a first or last window which may be left out is left out, and not refused, and which fault is
   named when there are several. Both are compared with a model, at each edge of a window.
-- That days whose times agree share a line.
-- Reading what's typed, the catalog and its search, and that the line editor stays off standard
-  output.
+- That a window which is typed twice is refused, and not merged.
+- That dates whose windows all agree share a line, and the order of the lines and of their windows.
+- Reading what's typed, including ranges of weekdays and dates, the catalog and its search, and that
+  the line editor stays off standard output.
 - The table's layout, heading and lengths, and the wording of the refusals.
