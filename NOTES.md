@@ -1,13 +1,13 @@
 # Notes
 
 ## Open questions
-- **Is an excepted date a day off in the year before the validity?** It matters only far enough
-  east, as for `SR-SS EXC DEC 31` at Sydney from 2027-01-01 0000 to the end of that year. The first
-  day's window would start on 2026-12-31, which is taken as excepted too. The alternative is to
-  refuse it, as starting before the validity does.
-- **May a first date's window be left out if it can't be made, but would have ended by the
-  validity's start?** It's refused, as it always was, even if a later window uses that date. The
-  alternative is to leave it out, like one that can be made.
+- **What if `ROUND` moves a start to 0000 on a day off?** At Dhaka, Friday 2027-03-26 has a sunrise
+  at 2357, which `MON-FRI SR-SS ROUND 15` would move to Saturday. Rule 9 forbids that, so the
+  schedule is refused. The alternatives are to leave that one start unrounded, or to let rule 9 go
+  by the exact start.
+- **What if `ROUND` leaves nothing of a window,** as `ROUND 30` does of `SR-SR+20`? Rules 2 and 7
+  forbid showing it and dropping it, so the schedule is refused. The alternatives are to leave that
+  window out, or unrounded.
 
 ## Rules that must always hold
 1. No part of any window is outside the notice's validity. A schedule that would put one there is
@@ -26,12 +26,18 @@
    minute when the one before ends, and they stay separate.
 9. No window starts on a day off for its part, and days off take away no other window.
 10. The text names no date twice.
+11. `ROUND` never adds time: each window lies within the one that it would be without `ROUND`.
+12. A clock time that was typed is never moved.
+13. Which windows there are is settled from the exact times, before `ROUND` moves any. A schedule
+    that's refused without `ROUND` is refused with it, in the same words.
 
 ## Other rules
 - A window's day is the UTC date on which it starts, even where the local day differs. A day off is
   an excepted date, or a weekday that the window's part doesn't list. A window that runs on into a
   day off stays whole. One that would start on a day off is never a reason to refuse, even if it
   can't be made, so the rules below aren't about it.
+- An excepted date is also a day off in the year before the validity, as for `SR-SS EXC DEC 31` at
+  Sydney from 2027-01-01 0000, whose first window would start on 2026-12-31.
 - To say on which date a window would start, or when it would end, a missing sunrise or sunset
   counts as the local noon or midnight when the sun comes closest to the horizon, plus the offset.
   That time is never shown.
@@ -39,6 +45,8 @@
   window misses the validity altogether is refused, and not dropped. There's one exception: any
   number of windows that are wholly outside the validity are left out if a window that's kept, of
   any part, uses their date, as on the morning when the last night's window ends.
+- A first date's window that can't be made is refused, even if it would have ended by the validity's
+  start and a later window uses that date.
 - A window that starts on the UTC date before the validity, and runs on into it, is refused if it's
   for one of the validity's own days at the aerodrome, as `SR-SS` is at Sydney from 0000. The night
   before (`SS-SR` at Heathrow from 0000) and a start by the clock on the date before (`2300-SS` at
@@ -64,7 +72,12 @@
   line exactly when all their windows agree, and lines are in order of their first dates.
 - An excepted day has two digits, as in the printed text, and a range stays within its month.
   `FEB 29` can be read, but the validity has to touch one.
-- Offsets are added after the rounding.
+- Offsets are added after the rounding to the minute, and before `ROUND`.
+- A step is written just as `5`, `10`, `15` or `30`, so `ROUND 05` can't be read.
+- `ROUND` brings no window back: one whose exact start is on a day off stays out, even if it would
+  be moved to 0000 on a working day.
+- A fault that `ROUND` causes is named only if there's no other. It's for the first such window,
+  with its exact date and times. One that both closes up and moves to a day off is said to close up.
 - Where sunrise or sunset drifts across midnight UTC, a date can have two windows or none. A
   validity in which no window starts is refused. The refusal blames the days asked for only if
   there would be a window without days off. One part alone may have no window.
@@ -74,8 +87,8 @@
   that was typed is named.
 - Otherwise a refusal is for the first window at fault, in order of their starts, with ties in the
   order typed. All dates are UTC, and may be before the validity. The exception is a window from the
-  date before that can't be made: it's named only if nothing else is wrong. So if no window starts
-  in the validity at all, that's what the refusal says.
+  date before that can't be made: it's named only if nothing else is wrong with the exact times. So
+  if no window starts in the validity at all, that's what the refusal says.
 - If a schedule has just one window, which drift starts twice on the first date, and both have ended
   by the validity's start, the refusal names the second.
 - A refusal for an overlap gives the date and times of both windows, the earlier first. The fault
