@@ -212,6 +212,18 @@ test "an unfinished working week isn't marked, but a date that no year has is" w
   })
 }
 
+test "an unfinished ROUND isn't marked, but can't be read once it's entered" with scenarios {
+  with_tool(() => {
+    app = at_schedule_prompt()
+    line = each("SR-SS ROUND", "SR-SS ROUND 1")
+    press(app, line, "Daily schedule: {line}")
+    expect underlined(app) == ""
+    press(app, "\r", "Expected a step of 5, 10, 15 or 30 minutes")
+    press(app, "7", "Daily schedule: {line}7")
+    expect underlined(app) == if line.ends_with("1") { "17" } else { "7" }
+  })
+}
+
 test "Ctrl-C and Ctrl-D leave with nothing printed" with scenarios {
   with_tool(() => {
     app = at_schedule_prompt()

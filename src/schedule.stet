@@ -1,12 +1,13 @@
 // The schedule, as it's typed:
 //
-//     schedule = [days] hours {hours} {"," days hours {hours}} ["EXC" dates {dates}]
+//     schedule = [days] hours {hours} {"," days hours {hours}} ["EXC" dates {dates}] ["ROUND" step]
 //     days     = "DLY" | "DAILY" | weekdays {weekdays}
 //     weekdays = weekday ["-" weekday]
 //     hours    = term ["-" | "TO"] ["NEXT"] term
 //     term     = clock | ("SR" | "SS") [("+" | "-" | "PLUS" | "MINUS") minutes]
 //     dates    = month range {range}
 //     range    = day ["-" day]
+//     step     = "5" | "10" | "15" | "30"
 //
 // A clock time has four digits and an offset at most three, which tells SR-0800 from SR-30.
 import time
@@ -23,8 +24,11 @@ pub data Hours { start: Term, end: Term, says_next: Bool = false }
 // One of a part's windows, with that part's days.
 pub data Shift { weekdays: List<Weekday>, hours: Hours }
 
+// ROUND moves times by the sun to a multiple of this many minutes.
+pub type RoundStep = Int where it is 5 | 10 | 15 | 30
+
 // Both lists are in the order typed.
-pub data Schedule { shifts: List<Shift>, excepted: List<MonthDay> = [] }
+pub data Schedule { shifts: List<Shift>, excepted: List<MonthDay> = [], step: RoundStep? = none }
 
 pub table Reason | message: Str {
   no_days        | "Expected days: DLY, or weekdays such as MON-FRI or SAT SUN."
@@ -33,11 +37,13 @@ pub table Reason | message: Str {
   no_end         | "Expected an end: SR, SS, or a UTC time such as 1600."
   bad_clock      | "A time is HHMM or HH:MM, from 0000 to 2359."
   bad_offset     | "Expected an offset in minutes, of up to three digits, as in SR+30."
-  trailing       | "Expected another window, a comma and other days, or EXC."
+  trailing       | "Expected another window, a comma and other days, EXC or ROUND."
   no_month       | "Expected a month, as in EXC MAR 26-29 APR 02."
   bad_day        | "Expected a day that the month has, of two digits, as in APR 02."
   backward       | "A range of days can't run backward."
-  after_dates    | "Expected another day or month. Excepted dates come last."
+  after_dates    | "Expected another day or month. Only ROUND may follow the excepted dates."
+  bad_step       | "Expected a step of 5, 10, 15 or 30 minutes, as in ROUND 15."
+  after_step     | "Expected nothing more. ROUND comes once, and last."
 }
 
 // The bytes of the line that can't be read. If the line stops too soon, it's the empty end of it.
@@ -54,13 +60,15 @@ pub fn parse(line: Str) -> Schedule {
 
   has_dates = reader.eat("EXC")
   excepted: List<MonthDay> = if has_dates { reader.dates() } else { [] }
+  step: RoundStep? = if reader.eat("ROUND") { reader.step() } else { none }
 
   rest = reader.peek()
   if not rest.text.is_empty() {
+    if step is not none { fail rest.unreadable(:after_step) }
     fail rest.unreadable(if has_dates { :after_dates } else { :trailing })
   }
 
-  Schedule { shifts, excepted }
+  Schedule { shifts, excepted, step }
 }
 
 fn every_weekday() -> List<Weekday> { copy Weekday.all[..] }
@@ -78,7 +86,7 @@ pub fn mistake_so_far(line: Str) -> Unreadable? {
 
 // The last part of one of these finishes any token that can be finished.
 const words: List<Text> = ["DLY", "DAILY", "SR", "SS", "PLUS", "MINUS", "TO", "NEXT", "EXC"]
-  + ["000", "1", "9"]
+  + ["ROUND", "000", "1", "9"]
   + utc.months
   + Weekday.all.map(weekday => "{weekday.word}")
 
@@ -232,4 +240,12 @@ fn Reader.day(edit self, month: time.Month, from: time.Day = 1) -> time.Day {
   if day < from { fail token.unreadable(:backward) }
   @at = token.end()
   day
+}
+
+fn Reader.step(edit self) -> RoundStep {
+  for step in [5, 10, 15, 30] {
+    if @eat("{step}") { return step }
+  }
+
+  fail @peek().unreadable(:bad_step)
 }

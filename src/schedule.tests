@@ -74,6 +74,20 @@ test "any range of dates can be typed, and is never marked on the way" (
   for size in 0..=line.size { expect mistake_so_far(line[..size]) is none }
 }
 
+test "any schedule may end with ROUND, and is never marked on the way" (hours: Hours) {
+  before = typed_hours(hours, false) + each("", ", SAT 0800-1200", " EXC MAR 26", " EXC MAR 10-15")
+  step = each(5, 10, 15, 30)
+  line = "{before} {each("ROUND", "round")} {step}"
+  expect parse(line) == Schedule { ..parse(before), step }
+  for size in before.size..=line.size { expect mistake_so_far(line[..size]) is none }
+}
+
+test "no other step can be read" {
+  step = each(0..=120)
+  if step is 5 | 10 | 15 | 30 { return }
+  expect marked("SR-SS ROUND {step}") == "SR-SS ROUND [{step}] bad_step"
+}
+
 // Returns each window's days.
 fn days_of(line: Str) -> Text {
   parse(line).shifts.map(shift => shift.weekdays.map(weekday => weekday.word).join(" ")).join("; ")
@@ -124,6 +138,14 @@ expect marked("SR-SS EXC APR 2") == "SR-SS EXC APR [2] bad_day"
 expect marked("SR-SS EXC MAR 30-APR 02") == "SR-SS EXC MAR 30-[APR] 02 bad_day"
 expect marked("SR-SS EXC MAR 29-26") == "SR-SS EXC MAR 29-[26] backward"
 expect marked("SR-SS EXC MAR 26, SAT SR-SS") == "SR-SS EXC MAR 26[,] SAT SR-SS after_dates"
+expect marked("ROUND 15") == "[ROUND] 15 no_start"
+expect marked("SR-SS ROUND") == "SR-SS ROUND[] bad_step"
+expect marked("SR-SS ROUND 05") == "SR-SS ROUND [05] bad_step"
+expect marked("SR-SS ROUND -5") == "SR-SS ROUND [-]5 bad_step"
+expect marked("SR-SS EXC MAR ROUND 15") == "SR-SS EXC MAR [ROUND] 15 bad_day"
+expect marked("SR-SS ROUND 15 EXC MAR 02") == "SR-SS ROUND 15 [EXC] MAR 02 after_step"
+expect marked("SR-SS ROUND 15 ROUND 15") == "SR-SS ROUND 15 [ROUND] 15 after_step"
+expect marked("SR-SS ROUND 15, SAT SR-SS") == "SR-SS ROUND 15[,] SAT SR-SS after_step"
 expect marked("SR-SS\n") == "SR-SS[\n] trailing"
 
 test "a mistake is marked as soon as it's typed" {
@@ -131,6 +153,7 @@ test "a mistake is marked as soon as it's typed" {
   expect mistake_so_far(each("MOM", "MON-FRO", "MON-0", "SR-SS, 1", "SR-SS, SR")) is not none
   expect mistake_so_far("SR-SS EXC " + each("MO", "FEB 3", "MAR 4", "MAR 2 ", "MAR 20-1"))
     is not none
+  expect mistake_so_far("SR-SS ROUND " + each("7", "0", "1 ", "12", "50", "15 E")) is not none
 }
 
 test "the marked part is always in the line" (pieces: List<u8>, noise: Text) {
