@@ -3,7 +3,7 @@ part proofs/draft
 
 import time
 import ./reading
-import ./schedule { Hours, Schedule, Shift }
+import ./schedule { Hours, RoundStep, Schedule, Shift }
 import ./sun { Position }
 import ./utc { Day, Minute, MonthDay }
 import ./validity { Validity }
@@ -28,6 +28,7 @@ pub type Refusal =
   | overlap(earlier: Window, later: Window)
   | no_windows
   | only_days_off
+  | closed_up(exact: Window, start: Minute, end: Minute)
 
 // A day is due a window if that would start on a UTC date that the validity touches. Far enough
 // east, a day's sun rises on the UTC date before. So one of the validity's own days is also due if
@@ -169,11 +170,37 @@ spec fn has_own_days(
   }
 }
 
-// Returns the windows in order, or fails for the earliest one that can't be allowed. An early day
-// whose window can't be made is the last fault to be named, as its date may be before the validity.
+// Settles which windows there are from the exact times, and only then rounds them.
 pub fn plan(position: Position, validity: Validity, schedule: Schedule) -> Draft {
   claim if succeeds { result.validity == validity }
 
+  exact = plan_exact(position, validity, Schedule { ..schedule, step: none })
+  step = schedule.step else return Draft { validity, windows: exact.windows }
+  Draft { validity, windows: rounded_windows(schedule, exact, step) }
+}
+
+// The windows before ROUND moves them, and the place in the schedule of each one's shift.
+data ExactPlan { windows: List<Window>, shifts: List<Size> }
+
+// Fails for the first window that can't be allowed once it's rounded.
+fn rounded_windows(schedule: Schedule, exact: ExactPlan, step: RoundStep) -> List<Window> {
+  var windows = List<Window>()
+  for at, each in exact.windows {
+    windows.push(rounded(each, schedule.shifts[exact.shifts[at]], step))
+  }
+
+  windows
+}
+
+fn rounded(exact: Window, shift: Shift, step: RoundStep) -> Window {
+  start = if shift.hours.start is :sun(_, _) { exact.start.round_up(step) } else { exact.start }
+  end = if shift.hours.end is :sun(_, _) { exact.end.round_down(step) } else { exact.end }
+  Window(start, end) catch _ { fail Refusal.closed_up(exact, start, end) }
+}
+
+// Returns the windows in order, or fails for the earliest one that can't be allowed. An early day
+// whose window can't be made is the last fault to be named, as its date may be before the validity.
+fn plan_exact(position: Position, validity: Validity, schedule: Schedule) -> ExactPlan {
   // Each window is the one that was asked for on some day, so none is trimmed to fit, and none
   // starts on a day off.
   claim if succeeds {
@@ -252,15 +279,15 @@ pub fn plan(position: Position, validity: Validity, schedule: Schedule) -> Draft
   daily = slots_of(position, validity, schedule)
   slots = without_days_off(position, validity, schedule, daily)
   proof slots_ask_for_their_windows(position, validity, schedule, slots)
-  windows = scheduled_windows(position, validity, schedule, slots)
-  if windows.is_empty() {
+  exact = scheduled_windows(position, validity, schedule, slots)
+  if exact.windows.is_empty() {
     proof nothing_is_due(position, validity, schedule, slots)
     fail if slots.size < daily.size { Refusal.only_days_off } else { Refusal.no_windows }
   }
 
   check_early_days(position, validity, slots)
-  proof nothing_is_lost(position, validity, schedule, slots, windows)
-  Draft { validity, windows }
+  proof nothing_is_lost(position, validity, schedule, slots, exact.windows)
+  exact
 }
 
 fn touches(validity: Validity, date: MonthDay) -> Bool {
@@ -302,13 +329,13 @@ fn scheduled_windows(
   validity: Validity,
   schedule: Schedule,
   slots: [Slot],
-) -> List<Window> {
+) -> ExactPlan {
   proved require is_in_order(slots)
   proved require every slot in slots { is_timely(position, validity, slot) }
   claim if fails refusal { is_fault_of(position, validity, slots, refusal) }
-  claim if succeeds { is_fit(validity, result) }
+  claim if succeeds { is_fit(validity, result.windows) }
   claim if succeeds {
-    every each in result {
+    every each in result.windows {
       any slot in slots { makes(position, slot, each) }
     }
   }
@@ -316,7 +343,7 @@ fn scheduled_windows(
   claim if succeeds {
     every slot in slots {
       if is_due(position, validity, slot.hours, slot.day) {
-        is_settled(position, validity, slot, result)
+        is_settled(position, validity, slot, result.windows)
       }
     }
   }
@@ -327,7 +354,9 @@ fn scheduled_windows(
   }
 
   prove every slot in due { slots.has(slot) }
-  windows_of(position, validity, without_past(position, validity, schedule, due))
+  kept = without_past(position, validity, schedule, due)
+  windows = windows_of(position, validity, kept)
+  ExactPlan { windows, shifts: kept[..windows.size].map(slot => slot.shift) }
 }
 
 // Fails for the first early day whose window can't be made.
@@ -551,5 +580,8 @@ pub fn Refusal.message(self, validity: Validity) -> Text {
         + "{utc.date(later.day())}, {later.clock_range()}, overlap."
     :no_windows => "No window starts on {utc.date(validity.first_day())}, the validity's only date."
     :only_days_off => "No window falls on the days asked for."
+    :closed_up(exact, start, end) =>
+      "The window of {utc.date(exact.day())}, {exact.clock_range()}, wouldn't end after it starts "
+        + "once it's rounded: it would run from {utc.format(start)} to {utc.format(end)}."
   }
 }

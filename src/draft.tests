@@ -262,6 +262,40 @@ test "an excepted date that the validity doesn't touch is named before any other
     == "FEB 28 isn't in the validity."
 }
 
+test "ROUND moves each time by the sun inward, with its offset, and no clock time" {
+  expect outcome(london, "2701100000", "2701102359", "SR+7-1207 1252-SS-7 ROUND 15")
+    == "10 0815-1207, 10 1252-1600"
+  expect outcome(london, "2701100000", "2701102359", "0803-0804 ROUND 30") == "10 0803-0804"
+}
+
+test "a clock time stays even on a day when the sun gives another part the same time" {
+  expect outcome(london, "2712060000", "2712072359", "MON 1300-SS, TUE 1300-1554 ROUND 15")
+    == "6 1300-1545, 7 1300-1554"
+}
+
+test "a schedule that's refused without ROUND is refused with it, in the same words" {
+  (from, until, line) = each(
+    ("2701100810", "2701102359", "SR-SS"),
+    ("2701100000", "2701101610", "SR-SS"),
+    ("2701100000", "2701102359", "0700-0810 SR-SS"),
+    ("2701100000", "2701112359", "SR to next 0805"),
+    ("2701100000", "2701111000", "SR-SR+5 0900-1100"),
+    ("2701100000", "2701102359", "MON SR-SS"),
+    ("2701100000", "2701102359", "SR-SS EXC JAN 11"),
+  )
+  refusal = outcome(london, from, until, line)
+  expect refusal.ends_with(".") and outcome(london, from, until, "{line} ROUND 15") == refusal
+}
+
+test "a window that rounding closes up is refused, and not dropped" {
+  expect outcome(london, "2701100000", "2701112359", "SR-SR+20 1200-SS ROUND 30")
+    == "The window of 2027-01-10, 0805-0825, wouldn't end after it starts once it's rounded: it "
+      + "would run from 2027-01-10 0830 to 2027-01-10 0800."
+  expect outcome(london, "2701100000", "2701102359", "SR-0815 ROUND 15")
+    .starts_with("The window of 2027-01-10, 0805-0815, wouldn't end after it starts")
+  expect outcome(london, "2701100000", "2701102359", "SR-0816 ROUND 15") == "10 0815-0816"
+}
+
 type Length = Int where 1 <= it <= 8 * 1440
 
 // Tries every minute of the validity's dates as a start, as NOTES.md words the rule.
@@ -332,6 +366,7 @@ type Verdict =
   | overlap(Int, Int)
   | no_windows
   | only_days_off
+  | closed_up(Int)
 
 fn verdict(position: Position, period: Validity, typed: Schedule) -> Verdict {
   drafted = plan(position, period, typed) catch refusal {
@@ -342,6 +377,7 @@ fn verdict(position: Position, period: Validity, typed: Schedule) -> Verdict {
       :overlap(earlier, later) => :overlap(earlier.start, later.start)
       :no_windows => :no_windows
       :only_days_off => :only_days_off
+      :closed_up(exact, _, _) => :closed_up(exact.start)
     }
   }
 
@@ -357,15 +393,15 @@ fn date_named(problem: window.Problem) -> Day {
 
 // A window that's asked for. `end` is none if it can't be made, and `named` is then the date that
 // its refusal names.
-data Asked { start: Int, end: Int?, named: Day = 0 }
+data Asked { shift: Shift, start: Int, end: Int?, named: Day = 0 }
 
-fn asked_on(position: Position, hours: Hours, day: Day) -> Asked {
-  start = window.nominal_start(position, hours, day)
-  found = window.on_day(position, hours, day) catch problem {
-    return Asked { start, end: none, named: date_named(problem) }
+fn asked_on(position: Position, shift: Shift, day: Day) -> Asked {
+  start = window.nominal_start(position, shift.hours, day)
+  found = window.on_day(position, shift.hours, day) catch problem {
+    return Asked { shift, start, end: none, named: date_named(problem) }
   }
 
-  Asked { start, end: found.end }
+  Asked { shift, start, end: found.end }
 }
 
 fn Asked.is_outside(self, period: Validity) -> Bool {
@@ -400,12 +436,12 @@ fn model(position: Position, period: Validity, typed: Schedule) -> Verdict {
         continue
       }
 
-      asked = asked_on(position, shift.hours, day)
+      asked = asked_on(position, shift, day)
       if reaches_in and asked.end is none { lost.push(asked) } else { due.push(asked) }
     }
   }
 
-  var kept = List<(Int, Int)>()
+  var kept = List<(Int, Int, Shift)>()
   for asked in due.sorted_by(each => each.start) {
     start = asked.start
     is_date_used = due.any(other => not other.is_outside(period) and other.uses(start / 1440))
@@ -415,19 +451,34 @@ fn model(position: Position, period: Validity, typed: Schedule) -> Verdict {
 
     end = asked.end else return :bad_window(asked.named)
     if start < period.start or end > period.end { return :outside(start) }
-    if kept.first_where(((_, until)) => until > start) is some((other, _)) {
+    if kept.first_where(((_, until, _)) => until > start) is some((other, _, _)) {
       return :overlap(other, start)
     }
 
-    kept.push((start, end))
+    kept.push((start, end, asked.shift))
   }
 
   if kept.is_empty() {
     return if has_days_off { :only_days_off } else { :no_windows }
   }
 
-  first_lost = lost.min_by(each => each.start) else return :accepted(kept)
+  first_lost = lost.min_by(each => each.start) else return model_rounding(typed, kept)
   :bad_window(first_lost.named)
+}
+
+// Moves each time by the sun inward a minute at a time, until the clock shows a multiple.
+fn model_rounding(typed: Schedule, exact: [(Int, Int, Shift)]) -> Verdict {
+  step: Int = typed.step else 1
+  var moved = List<(Int, Int)>()
+  for (opens, closes, shift) in exact {
+    var start = opens, end = closes
+    while shift.hours.start is not :clock(_) and start % 60 % step != 0 { start += 1 }
+    while shift.hours.end is not :clock(_) and end % 60 % step != 0 { end -= 1 }
+    if end <= start { return :closed_up(opens) }
+    moved.push((start, end))
+  }
+
+  :accepted(moved)
 }
 
 // Returns the times in these dates that are a midnight, a noon, or an end of a window, or a minute
@@ -508,6 +559,23 @@ test "they match it with several windows a day" {
   expect_edges_match_model(position, samples.day(first), schedule.parse(line))
 }
 
+test "they match it with ROUND, anywhere" (place: samples.Place, first: NoticeDay, hours: Hours) {
+  typed = Schedule { ..samples.every_day(hours), step: each(5, 10, 15, 30) }
+  expect_edges_match_model(place.position(), first, typed)
+}
+
+test "they match it where rounding crosses midnight, or closes a window up" {
+  (position, first, line) = each(
+    (dhaka, "2027-03-23", "SR-SS ROUND 15"),
+    (dhaka, "2027-10-21", "0700-SS SR-0600 ROUND 5"),
+    (london, "2027-03-10", "SR to next SR ROUND 10"),
+    (london, "2027-03-10", "2200-SR-385 ROUND 30"),
+    (tromso, "2027-11-25", "SR-SS ROUND 30"),
+    (tromso, "2027-07-25", "SR-SR+20 ROUND 30"),
+  )
+  expect_edges_match_model(position, samples.day(first), schedule.parse(line))
+}
+
 // Hours that are drawn at random nearly always overlap, so these last at most three hours.
 data ShortShift { start: schedule.Term, minutes: Int where 1 <= it <= 180, days_off: Few<Weekday> }
 
@@ -539,6 +607,8 @@ test "a working week matches it, anywhere" (
     (start, end) = (times[rng.below(times.size)], times[rng.below(times.size)])
     if start < end {
       expect_matches_model(position, Validity { start, end }, typed)
+      step: RoundStep = [5, 10, 15, 30][rng.below(4)]
+      expect_matches_model(position, Validity { start, end }, Schedule { ..typed, step })
     }
   }
 }

@@ -81,6 +81,38 @@ test "a night that runs on into a day off is shown whole" with scenarios {
   })
 }
 
+test "dates share a line when their rounded windows agree" with scenarios {
+  with_tool(() => {
+    march = "EGLL; 2703010000; 2703142359"
+    expect answer("{march}; SR+30-SS ROUND 15; yes").stdout
+      == "MAR 01-02 0730-1730\nMAR 03-09 0715-1745\nMAR 10-11 0700-1745\nMAR 12-14 0700-1800\n"
+    expect answer("{march}; sr+30-ss round 30; yes").stdout
+      == "MAR 01-09 0730-1730\nMAR 10-11 0700-1730\nMAR 12-14 0700-1800\n"
+
+    week = "MON-FRI SR+30-1207 1252-SS, SAT 0803-1158 EXC DEC 08 ROUND 10"
+    expect answer("EGLL; 2712060000; 2712112359; {week}; yes").stdout
+      == "DEC 06-07 09-10 0830-1207 1252-1550\nDEC 11 0803-1158\n"
+    expect answer("EGLL; 2703011200; 2703051200; SS-SR ROUND 5; yes").stdout
+      == "MAR 01 1745-0645\nMAR 02-03 1745-0640\nMAR 04 1750-0635\n"
+  })
+}
+
+test "a start that's rounded to 0000 is on the next date" with scenarios {
+  with_tool(() => {
+    result = answer("VGHS; 2703220000; 2703261300; SR-SS ROUND 15; yes")
+    expect result.stdout == "MAR 22-23 0015-1200\nMAR 24-26 0000-1200\n"
+    expect result.stderr.contains("FRI  2027-03-26 0000  2027-03-26 1200  12h 00m")
+  })
+}
+
+test "a window that only fits once it's rounded is refused, with its exact times" with scenarios {
+  with_tool(() => {
+    result = answer("EGLL; 2703010730; 2703052359; SR+30-SS ROUND 15; yes")
+    expect result.exit_code == 1 and result.stdout == ""
+    expect result.stderr.contains("Refused. The window of 2027-03-01, 0718-1741, starts before")
+  })
+}
+
 test "a refused schedule can't be printed, until the validity is changed" with scenarios {
   with_tool(() => {
     refused = answer("EGLL; 2701102200; 2701120500; 2200-0600; yes")
