@@ -29,6 +29,7 @@ pub type Refusal =
   | no_windows
   | only_days_off
   | closed_up(exact: Window, start: Minute, end: Minute)
+  | moved_to_day_off(exact: Window, start: Minute)
 
 // A day is due a window if that would start on a UTC date that the validity touches. Far enough
 // east, a day's sun rises on the UTC date before. So one of the validity's own days is also due if
@@ -186,16 +187,18 @@ data ExactPlan { windows: List<Window>, shifts: List<Size> }
 fn rounded_windows(schedule: Schedule, exact: ExactPlan, step: RoundStep) -> List<Window> {
   var windows = List<Window>()
   for at, each in exact.windows {
-    windows.push(rounded(each, schedule.shifts[exact.shifts[at]], step))
+    windows.push(rounded(schedule, schedule.shifts[exact.shifts[at]], each, step))
   }
 
   windows
 }
 
-fn rounded(exact: Window, shift: Shift, step: RoundStep) -> Window {
+fn rounded(schedule: Schedule, shift: Shift, exact: Window, step: RoundStep) -> Window {
   start = if shift.hours.start is :sun(_, _) { exact.start.round_up(step) } else { exact.start }
   end = if shift.hours.end is :sun(_, _) { exact.end.round_down(step) } else { exact.end }
-  Window(start, end) catch _ { fail Refusal.closed_up(exact, start, end) }
+  moved = Window(start, end) catch _ { fail Refusal.closed_up(exact, start, end) }
+  if is_day_off(schedule, shift, moved.day()) { fail Refusal.moved_to_day_off(exact, start) }
+  moved
 }
 
 // Returns the windows in order, or fails for the earliest one that can't be allowed. An early day
@@ -583,5 +586,8 @@ pub fn Refusal.message(self, validity: Validity) -> Text {
     :closed_up(exact, start, end) =>
       "The window of {utc.date(exact.day())}, {exact.clock_range()}, wouldn't end after it starts "
         + "once it's rounded: it would run from {utc.format(start)} to {utc.format(end)}."
+    :moved_to_day_off(exact, start) =>
+      "The window of {utc.date(exact.day())}, {exact.clock_range()}, would start on a day off once "
+        + "it's rounded, at {utc.format(start)}."
   }
 }

@@ -296,6 +296,21 @@ test "a window that rounding closes up is refused, and not dropped" {
   expect outcome(london, "2701100000", "2701102359", "SR-0816 ROUND 15") == "10 0815-0816"
 }
 
+test "a start that rounding moves to a day off for its part is refused" {
+  expect outcome(aerodrome("VGHS"), "2703220000", "2703271300", "MON-FRI SR-SS ROUND 15")
+    == "The window of 2027-03-26, 2357-1212, would start on a day off once it's rounded, at "
+      + "2027-03-27 0000."
+
+  line = each("SR-SS EXC MAR 25", "WED SR-SS, THU 1300-1400")
+  expect outcome(dhaka, "2703240000", "2703251400", "{line} ROUND 5")
+    .starts_with("The window of 2027-03-24, 2359-1211, would start on a day off")
+}
+
+test "rounding brings back no window from a day off, and may end one on it" {
+  expect outcome(dhaka, "2703240000", "2703261300", "THU FRI SR-SS ROUND 15") == "26 0000-1200"
+  expect outcome(london, "2701100000", "2701112359", "SUN SS-SR ROUND 15") == "10 1615-0800"
+}
+
 type Length = Int where 1 <= it <= 8 * 1440
 
 // Tries every minute of the validity's dates as a start, as NOTES.md words the rule.
@@ -367,6 +382,7 @@ type Verdict =
   | no_windows
   | only_days_off
   | closed_up(Int)
+  | moved_to_day_off(Int)
 
 fn verdict(position: Position, period: Validity, typed: Schedule) -> Verdict {
   drafted = plan(position, period, typed) catch refusal {
@@ -378,6 +394,7 @@ fn verdict(position: Position, period: Validity, typed: Schedule) -> Verdict {
       :no_windows => :no_windows
       :only_days_off => :only_days_off
       :closed_up(exact, _, _) => :closed_up(exact.start)
+      :moved_to_day_off(exact, _) => :moved_to_day_off(exact.start)
     }
   }
 
@@ -414,6 +431,11 @@ fn Asked.uses(self, date: Day) -> Bool {
 
 fn is_on(date: MonthDay, on: time.Date) -> Bool { (date.month, date.day) == (on.month, on.day) }
 
+fn is_off(typed: Schedule, shift: Shift, date: time.Date) -> Bool {
+  not shift.weekdays.any(weekday => Int(weekday) + 1 == date.weekday())
+    or typed.excepted.any(excepted => is_on(excepted, date))
+}
+
 // The rules in NOTES.md on which days get a window, with none of the slots. It looks at a week more
 // on each side, and may leave out any window, and not just the first or the last.
 fn model(position: Position, period: Validity, typed: Schedule) -> Verdict {
@@ -430,8 +452,7 @@ fn model(position: Position, period: Validity, typed: Schedule) -> Verdict {
       reaches_in =
         date < dates.0 <= day and window.nominal_end(position, shift.hours, day) > period.start
       if not (dates.0 <= date <= dates.1 or reaches_in) { continue }
-      if not shift.weekdays.any(weekday => Int(weekday) + 1 == utc.date(date).weekday())
-          or typed.excepted.any(excepted => is_on(excepted, utc.date(date))) {
+      if is_off(typed, shift, utc.date(date)) {
         has_days_off = true
         continue
       }
@@ -475,6 +496,7 @@ fn model_rounding(typed: Schedule, exact: [(Int, Int, Shift)]) -> Verdict {
     while shift.hours.start is not :clock(_) and start % 60 % step != 0 { start += 1 }
     while shift.hours.end is not :clock(_) and end % 60 % step != 0 { end -= 1 }
     if end <= start { return :closed_up(opens) }
+    if is_off(typed, shift, utc.date(start / 1440)) { return :moved_to_day_off(opens) }
     moved.push((start, end))
   }
 
@@ -567,6 +589,8 @@ test "they match it with ROUND, anywhere" (place: samples.Place, first: NoticeDa
 test "they match it where rounding crosses midnight, or closes a window up" {
   (position, first, line) = each(
     (dhaka, "2027-03-23", "SR-SS ROUND 15"),
+    (dhaka, "2027-03-24", "WED FRI SR-SS, THU 1300-1400 ROUND 15"),
+    (dhaka, "2027-03-24", "SR-SR+10 EXC MAR 25 ROUND 15"),
     (dhaka, "2027-10-21", "0700-SS SR-0600 ROUND 5"),
     (london, "2027-03-10", "SR to next SR ROUND 10"),
     (london, "2027-03-10", "2200-SR-385 ROUND 30"),
