@@ -9,7 +9,11 @@ import ./utc { Day, Minute, MonthDay }
 import ./validity { Validity }
 import ./window { Window }
 
-pub type Draft { pub readonly validity: Validity, pub readonly windows: List<Window> }
+pub type Draft {
+  pub readonly validity: Validity,
+  pub readonly windows: List<Window>,
+  pub readonly step: RoundStep? = none,
+}
   claim not @windows.is_empty()
   claim every each in @windows { @validity.start <= each.start and each.end <= @validity.end }
   // The windows are in order, and none is there twice.
@@ -173,11 +177,11 @@ spec fn has_own_days(
 
 // Settles which windows there are from the exact times, and only then rounds them.
 pub fn plan(position: Position, validity: Validity, schedule: Schedule) -> Draft {
-  claim if succeeds { result.validity == validity }
+  claim if succeeds { result.validity == validity and result.step == schedule.step }
 
   exact = plan_exact(position, validity, Schedule { ..schedule, step: none })
   step = schedule.step else return Draft { validity, windows: exact.windows }
-  Draft { validity, windows: rounded_windows(schedule, exact, step) }
+  Draft { validity, windows: rounded_windows(schedule, exact, step), step }
 }
 
 // The windows before ROUND moves them, and the place in the schedule of each one's shift.

@@ -163,6 +163,7 @@ fn ask_until_approved(edit asker: Asker, place: Aerodrome, period: Validity) -> 
   say("A schedule has one or more, DLY or on weekdays, and may end with dates to leave out:")
   say("  MON-FRI SR+30-1200 1300-SS, SAT SUN 0800-1200 EXC MAR 26-29 APR 02")
   say("Days are UTC: a window's day is the UTC date on which it starts.")
+  say("End with ROUND 5, 10, 15 or 30 to move the sun's times inward, as in SR+30-SS ROUND 15.")
   loop {
     daily = try ask_schedule(edit asker)
     drafted = draft.plan(place.position(), period, daily) catch refusal {
@@ -192,7 +193,12 @@ fn review(edit asker: Asker, place: Aerodrome, drafted: Draft) -> Bool {
 
   period = drafted.validity
   say("\n{report.describe(place)}, valid {utc.format(period.start)} to {utc.format(period.end)}")
-  say("Sunrise is rounded up to the minute, and sunset down.\n")
+  say("Sunrise is rounded up to the minute, and sunset down.")
+  if drafted.step is some(step) {
+    say("Times by the sun are then moved inward to a multiple of {step} minutes.")
+  }
+
+  say("")
   if Stderr.write("{report.windows_table(drafted)}\n".bytes) is :failed(reason) {
     fail NotShown { reason }
   }

@@ -41,6 +41,7 @@ test "a whole session" with scenarios {
           A schedule has one or more, DLY or on weekdays, and may end with dates to leave out:
             MON-FRI SR+30-1200 1300-SS, SAT SUN 0800-1200 EXC MAR 26-29 APR 02
           Days are UTC: a window's day is the UTC date on which it starts.
+          End with ROUND 5, 10, 15 or 30 to move the sun's times inward, as in SR+30-SS ROUND 15.
           Daily schedule: SR+30-SX
             SR+30-SX
                   ^^
@@ -94,6 +95,24 @@ test "dates share a line when their rounded windows agree" with scenarios {
       == "DEC 06-07 09-10 0830-1207 1252-1550\nDEC 11 0803-1158\n"
     expect answer("EGLL; 2703011200; 2703051200; SS-SR ROUND 5; yes").stdout
       == "MAR 01 1745-0645\nMAR 02-03 1745-0640\nMAR 04 1750-0635\n"
+  })
+}
+
+test "the table has the rounded windows, and a line above it says so" with scenarios {
+  with_tool(() => {
+    shown = answer("EGLL; 2703010000; 2703142359; SR+30-SS ROUND 15; yes").stderr
+    expect shown.count("  2027-03-") == 14 * 2
+    expect shown.contains("""
+      Sunrise is rounded up to the minute, and sunset down.
+      Times by the sun are then moved inward to a multiple of 15 minutes.
+
+      Day  Start (UTC)      End (UTC)         Length
+      MON  2027-03-01 0730  2027-03-01 1730  10h 00m
+      """)
+
+    again = answer("EGLL; 2703010000; 2703012359; SR-SS ROUND 5; no; SR-SS; yes")
+    expect again.stderr.count("moved inward") == 1 and again.stderr.contains("of 5 minutes.")
+    expect again.stdout == "MAR 01 0648-1741\n"
   })
 }
 
