@@ -175,9 +175,93 @@ spec fn has_own_days(
   }
 }
 
+// ROUND moves a start by the sun later, to where the UTC clock shows a multiple of the step.
+spec fn rounded_start(shift: Shift, exact: Window, step: RoundStep) -> Int {
+  past = exact.start.floor_mod(1440) % step
+  if shift.hours.start is :clock(_) or past == 0 { exact.start } else { exact.start - past + step }
+}
+
+// It moves an end by the sun earlier.
+spec fn rounded_end(shift: Shift, exact: Window, step: RoundStep) -> Int {
+  if shift.hours.end is :clock(_) {
+    exact.end
+  } else {
+    exact.end - exact.end.floor_mod(1440) % step
+  }
+}
+
+// The window is the exact one, rounded, and it doesn't start on a day off.
+spec fn is_rounded(
+  schedule: Schedule,
+  shift: Shift,
+  exact: Window,
+  step: RoundStep,
+  shown: Window,
+) -> Bool {
+  shown.start == rounded_start(shift, exact, step)
+    and shown.end == rounded_end(shift, exact, step)
+    and is_worked(schedule, shift, shown.start)
+}
+
+// The refusal is true of the exact window, once that's rounded.
+spec fn is_rounding_fault(
+  schedule: Schedule,
+  shift: Shift,
+  exact: Window,
+  step: RoundStep,
+  refusal: Refusal,
+) -> Bool {
+  match refusal {
+    :closed_up(named, start, end) => named == exact
+      and start == rounded_start(shift, exact, step)
+      and end == rounded_end(shift, exact, step)
+      and end <= start
+    :moved_to_day_off(named, start) => named == exact
+      and start == rounded_start(shift, exact, step)
+      and not is_worked(schedule, shift, start)
+    else => false
+  }
+}
+
+spec fn without_round(schedule: Schedule) -> Schedule { Schedule { ..schedule, step: none } }
+
 // Settles which windows there are from the exact times, and only then rounds them.
 pub fn plan(position: Position, validity: Validity, schedule: Schedule) -> Draft {
   claim if succeeds { result.validity == validity and result.step == schedule.step }
+
+  // A schedule that's refused without ROUND is refused with it, for the same reason.
+  claim if plan_exact(position, validity, without_round(schedule)) fails refusal {
+    fails same and same == refusal
+  }
+
+  // Otherwise it has each exact window, rounded if it says ROUND, or is refused for a fault that
+  // the rounding really causes.
+  claim if plan_exact(position, validity, without_round(schedule)) returns exact {
+    match schedule.step {
+      none => succeeds and result.windows == exact.windows
+      some(step) => (if succeeds { exact.is_rounded_to(result.windows, schedule, step) })
+        and (if fails refusal { exact.has_rounding_fault(schedule, step, refusal) })
+    }
+  }
+
+  // Whatever the rule for rounding, it adds no time and loses no window,
+  claim if succeeds {
+    plan_exact(position, validity, without_round(schedule)) returns exact
+      and result.windows.size == exact.windows.size
+      and every at, each in result.windows {
+        exact.windows[at].start <= each.start and each.end <= exact.windows[at].end
+      }
+  }
+
+  // and each window has the clock times that were typed for it, and starts on a working day.
+  claim if succeeds and plan_exact(position, validity, without_round(schedule)) returns exact {
+    every at, each in result.windows {
+      shift = schedule.shifts[exact.shifts[at]]
+      (if shift.hours.start is :clock(clock) { each.start.floor_mod(1440) == clock })
+        and (if shift.hours.end is :clock(clock) { each.end.floor_mod(1440) == clock })
+        and is_worked(schedule, shift, each.start)
+    }
+  }
 
   exact = plan_exact(position, validity, Schedule { ..schedule, step: none })
   step = schedule.step else return Draft { validity, windows: exact.windows }
@@ -187,10 +271,44 @@ pub fn plan(position: Position, validity: Validity, schedule: Schedule) -> Draft
 // The windows before ROUND moves them, and the place in the schedule of each one's shift.
 data ExactPlan { windows: List<Window>, shifts: List<Size> }
 
+spec fn ExactPlan.has_shifts_in(self, schedule: Schedule) -> Bool {
+  @shifts.size == @windows.size and every shift in @shifts { shift < schedule.shifts.size }
+}
+
+spec fn ExactPlan.is_rounded_to(
+  self,
+  shown: [Window],
+  schedule: Schedule,
+  step: RoundStep,
+) -> Bool {
+  @has_shifts_in(schedule) and shown.size == @windows.size and every at, each in shown {
+    is_rounded(schedule, schedule.shifts[@shifts[at]], @windows[at], step, each)
+  }
+}
+
+spec fn ExactPlan.has_rounding_fault(
+  self,
+  schedule: Schedule,
+  step: RoundStep,
+  refusal: Refusal,
+) -> Bool {
+  @has_shifts_in(schedule) and any at, each in @windows {
+    is_rounding_fault(schedule, schedule.shifts[@shifts[at]], each, step, refusal)
+  }
+}
+
 // Fails for the first window that can't be allowed once it's rounded.
 fn rounded_windows(schedule: Schedule, exact: ExactPlan, step: RoundStep) -> List<Window> {
+  proved require exact.has_shifts_in(schedule)
+  claim if succeeds { exact.is_rounded_to(result, schedule, step) }
+  claim if fails refusal { exact.has_rounding_fault(schedule, step, refusal) }
+
   var windows = List<Window>()
   for at, each in exact.windows {
+    invariant windows.size == at and every i, shown in windows {
+      is_rounded(schedule, schedule.shifts[exact.shifts[i]], exact.windows[i], step, shown)
+    }
+
     windows.push(rounded(schedule, schedule.shifts[exact.shifts[at]], each, step))
   }
 
@@ -198,6 +316,11 @@ fn rounded_windows(schedule: Schedule, exact: ExactPlan, step: RoundStep) -> Lis
 }
 
 fn rounded(schedule: Schedule, shift: Shift, exact: Window, step: RoundStep) -> Window {
+  claim if succeeds { is_rounded(schedule, shift, exact, step, result) }
+  claim if fails refusal { is_rounding_fault(schedule, shift, exact, step, refusal) }
+
+  proof multiples_are_on_the_clock(exact.start, step)
+  proof multiples_are_on_the_clock(exact.end, step)
   start = if shift.hours.start is :sun(_, _) { exact.start.round_up(step) } else { exact.start }
   end = if shift.hours.end is :sun(_, _) { exact.end.round_down(step) } else { exact.end }
   moved = Window(start, end) catch _ { fail Refusal.closed_up(exact, start, end) }
@@ -208,11 +331,15 @@ fn rounded(schedule: Schedule, shift: Shift, exact: Window, step: RoundStep) -> 
 // Returns the windows in order, or fails for the earliest one that can't be allowed. An early day
 // whose window can't be made is the last fault to be named, as its date may be before the validity.
 fn plan_exact(position: Position, validity: Validity, schedule: Schedule) -> ExactPlan {
-  // Each window is the one that was asked for on some day, so none is trimmed to fit, and none
+  claim if succeeds {
+    not result.windows.is_empty() and is_fit(validity, result.windows)
+  }
+
+  // Each window is the one that its shift asks for on some day, so none is trimmed to fit, and none
   // starts on a day off.
   claim if succeeds {
-    every each in result.windows {
-      any shift: Size { is_asked_for(position, validity, schedule, shift, each) }
+    result.has_shifts_in(schedule) and every at, each in result.windows {
+      is_asked_for(position, validity, schedule, result.shifts[at], each)
     }
   }
 
@@ -342,8 +469,10 @@ fn scheduled_windows(
   claim if fails refusal { is_fault_of(position, validity, slots, refusal) }
   claim if succeeds { is_fit(validity, result.windows) }
   claim if succeeds {
-    every each in result.windows {
-      any slot in slots { makes(position, slot, each) }
+    result.shifts.size == result.windows.size and every at, each in result.windows {
+      any slot in slots {
+        slot.shift == result.shifts[at] and makes(position, slot, each)
+      }
     }
   }
 
@@ -524,9 +653,7 @@ fn windows_of(position: Position, validity: Validity, slots: [Slot]) -> List<Win
   claim if fails refusal { is_fault_of(position, validity, slots, refusal) }
   claim if succeeds { is_fit(validity, result) }
   claim if succeeds {
-    every each in result {
-      any slot in slots { makes(position, slot, each) }
-    }
+    result.size <= slots.size and every at, each in result { makes(position, slots[at], each) }
   }
 
   claim if succeeds {
