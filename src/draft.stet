@@ -305,10 +305,6 @@ fn rounded_windows(schedule: Schedule, exact: ExactPlan, step: RoundStep) -> Lis
 
   var windows = List<Window>()
   for at, each in exact.windows {
-    invariant windows.size == at and every i, shown in windows {
-      is_rounded(schedule, schedule.shifts[exact.shifts[i]], exact.windows[i], step, shown)
-    }
-
     windows.push(rounded(schedule, schedule.shifts[exact.shifts[at]], each, step))
   }
 

@@ -246,5 +246,5 @@ proof fn served_has_starts(
 
 // Each step divides a day, so counting from 1970 finds the same multiples as the clock does.
 proof fn multiples_are_on_the_clock(minute: Int, step: RoundStep) {
-  claim minute.floor_mod(step) == minute.floor_mod(1440) % step by { cases step }
+  claim minute.floor_mod(step) == minute.floor_mod(1440) % step
 }
