@@ -402,6 +402,11 @@ fn plan_exact(position: Position, validity: Validity, schedule: Schedule) -> Exa
     }
   }
 
+  // The faults that rounding causes never come from here.
+  claim if fails refusal {
+    refusal is not (:closed_up(_, _, _) | :moved_to_day_off(_, _))
+  }
+
   if schedule.excepted.first_where(date => not touches(validity, date)) is some(stray) {
     fail Refusal.stray_date(stray)
   }
