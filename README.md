@@ -50,6 +50,17 @@ A working week has several windows, weekdays and dates to leave out:
 - **Days are UTC.** A window's day is the UTC date on which it starts, so Sydney's Monday daylight
   is `SUN SR-SS`. A window that runs on into a day off stays whole.
 
+A schedule may end with `ROUND` and a step of 5, 10, 15 or 30 minutes, so that more days share a
+line:
+
+    MON-FRI SR+30-SS EXC MAR 26 ROUND 15
+
+- Which windows there are is settled first, from the exact times, and so is any refusal of them.
+- Then, in every part, a start by the sun moves later to a multiple of the step on the UTC clock,
+  and an end by the sun moves earlier. Clock times never move.
+- A start that moves to 0000 is on the next date. If that's a day off for its part, the schedule is
+  refused. It's also refused if rounding leaves nothing of a window.
+
 **Sunrise is rounded up to the minute, and sunset down.** Both are for the sun's upper edge on a
 sea-level horizon, with standard refraction, so they can differ from a state's published tables.
 
@@ -62,13 +73,15 @@ with the columns `code`, `name`, `latitude` and `longitude`, in degrees north an
 Proved, for every input:
 - **The windows.** Every window of an accepted schedule is inside the validity, ends after it
   starts, and is shorter than a day. They're in order, none is there twice, and no two overlap.
-- **Their times.** Each end of a window is the clock time that was asked for, or a sunrise or sunset
-  plus its offset, so none is trimmed, split at midnight or guessed. Sunrise is a minute when the
-  sun is up and wasn't a minute before, and sunset the reverse. `SR-SS` takes both from one local
-  day, and `SS-SR` ends on the next. Between a clock time and the sun, a window ends at the first
-  chance, and one that has closed up by under six hours isn't stretched into the next day.
-- **Days off.** No window starts on a weekday that its part doesn't list, or on an excepted date.
-  The rest of this list holds for every window of every part that wouldn't start on such a day.
+- **Their times.** Before any `ROUND`, each end of a window is the clock time that was asked for, or
+  a sunrise or sunset plus its offset, so none is trimmed, split at midnight or guessed. Sunrise is
+  a minute when the sun is up and wasn't a minute before, and sunset the reverse. `SR-SS` takes both
+  from one local day, and `SS-SR` ends on the next. Between a clock time and the sun, a window ends
+  at the first chance, and one that has closed up by under six hours isn't stretched into the next
+  day.
+- **Days off.** No window starts on a weekday that its part doesn't list, or on an excepted date,
+  even after `ROUND`. The next two items go by the exact times, and hold for every window of every
+  part that wouldn't start on such a day.
 - **Their days.** Each window that would start on one of the validity's dates is there, unless it's
   wholly outside the validity on a date that another window uses. So a schedule is never accepted by
   dropping a start that comes during the validity, even one whose sunrise or sunset is missing. Nor
@@ -81,6 +94,10 @@ Proved, for every input:
   at a local noon, or up at a local midnight. None of those is for a window that would start on a
   day off. If it's said that there's no window, none would start on the validity's dates. An
   excepted date that the validity doesn't touch is always refused, ahead of any other fault.
+- **`ROUND`.** It adds and loses no window, and each lies within the one that it would be without
+  `ROUND`. A time by the sun goes to the nearest multiple of the step on the inward side, and a
+  clock time never moves. A schedule that's refused without `ROUND` gets the same refusal with it.
+  Any other is refused only if rounding really closes a window up, or moves its start to a day off.
 - **The text.** Read back with nothing but the validity, it gives each window once, and no other,
   and names no date twice. src/reading.stet says how it's read. Writing it never panics.
 - **Approval.** Text is printed at most once, and only if the last answer on whether to print it was
@@ -106,8 +123,9 @@ Only tested:
 - The formula for the sun, against a second one at all latitudes, and that SR to SS has no darkness.
 - That a first or last window which may be left out is left out, and not refused, and which fault is
   named when there are several. Both are compared with a model, at each edge of a window.
+- That of several faults that `ROUND` causes, the first is named. The model checks that too.
 - That a window which is typed twice is refused, and not merged.
 - That dates whose windows all agree share a line, and the order of the lines and of their windows.
 - Reading what's typed, including ranges of weekdays and dates, the catalog and its search, and that
   the line editor stays off standard output.
-- The table's layout, heading and lengths, and the wording of the refusals.
+- The table's layout, heading and lengths, the lines above it, and the wording of the refusals.

@@ -47,7 +47,7 @@ check("EGLL", "2099-12-31 2359", "SR+30-SS", 36525)
 check("EGLL", "2099-12-31 1200", "SS-SR", 36524)
 check("VGHS", "2099-12-31 2359", "SR-SS", 36525)  # Its sunrise crosses midnight UTC twice a year.
 check("EGLL", "2099-12-31 1200", "SS-SR ROUND 5", 36524)
-check("VGHS", "2099-12-31 2359", "SR-SS ROUND 30", 36525)  # Many of its starts move to the next date.
+check("VGHS", "2099-12-31 2359", "SR-SS ROUND 30", 36525)  # Many starts move to the next date.
 
 # The working week: two windows from Monday to Friday and one on Saturday, less the holidays.
 dates = (datetime(2000, 1, 1) + timedelta(days=later) for later in range(36525))
