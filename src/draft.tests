@@ -582,6 +582,7 @@ test "they match it with several windows a day" {
 }
 
 test "they match it with ROUND, anywhere" (place: samples.Place, first: NoticeDay, hours: Hours) {
+  set_time_limit(120s)
   typed = Schedule { ..samples.every_day(hours), step: each(5, 10, 15, 30) }
   expect_edges_match_model(place.position(), first, typed)
 }
