@@ -74,46 +74,48 @@ Proved, for every input:
 - **The windows.** Every window of an accepted schedule is inside the validity, ends after it
   starts, and is shorter than a day. They're in order, none is there twice, and no two overlap.
 - **Their times.** Before any `ROUND`, each end of a window is the clock time that was asked for, or
-  a sunrise or sunset plus its offset, so none is trimmed, split at midnight or guessed. Sunrise is
-  a minute when the sun is up and wasn't a minute before, and sunset the reverse. `SR-SS` takes both
-  from one local day, and `SS-SR` ends on the next. Between a clock time and the sun, a window ends
-  at the first chance, and one that has closed up by under six hours isn't stretched into the next
-  day.
+  a sunrise or sunset plus its offset. None is trimmed, split at midnight or guessed. Sunrise is a
+  minute when the sun is up and wasn't a minute before, and sunset the reverse.
+- **Which end goes with a start.** `SR-SS` takes both from one local day, and `SS-SR` ends on the
+  next. Between a clock time and the sun, a window ends the first time that its end comes round.
+  Without `next`, an end that's under six hours before the start isn't moved to the next day.
 - **Days off.** No window starts on a weekday that its part doesn't list, or on an excepted date,
-  even after `ROUND`. The next two items go by the exact times, and hold for every window of every
-  part that wouldn't start on such a day.
-- **Their days.** Each window that would start on one of the validity's dates is there, unless it's
-  wholly outside the validity on a date that another window uses. So a schedule is never accepted by
-  dropping a start that comes during the validity, even one whose sunrise or sunset is missing. Nor
-  is one accepted by dropping a window that would reach into the validity from the UTC date before,
-  if it's for one of the validity's own days at the aerodrome. That holds even if the window lacks
-  its sunrise or sunset, or would last 24 hours or more.
-- **Refusals.** A window that's refused as outside the validity, too long or not ending after it
-  starts really is, and two that are said to overlap really do. A sunrise or a sunset that's said to
-  be missing is one that a window on those days needs, and on the date that's named the sun is down
-  at a local noon, or up at a local midnight. None of those is for a window that would start on a
-  day off. If it's said that there's no window, none would start on the validity's dates. An
-  excepted date that the validity doesn't touch is always refused, ahead of any other fault.
+  even after `ROUND`.
+- **No lost window.** Days off aside, and going by the times before `ROUND`, an accepted schedule
+  has every window that would start on one of the validity's dates. The one exception is a window
+  that's wholly outside the validity, on a date that another window uses. Nor is a schedule accepted
+  by dropping the validity's first local day, where its window would start on the UTC date before
+  and reach into the validity. Both hold even for a window that lacks its sunrise or sunset, or
+  would last 24 hours or more.
+- **Refusals.** The reason for a refusal is true, and is never about a window whose exact start is
+  on a day off:
+  - A window really is outside the validity, is too long, doesn't end after it starts, or overlaps
+    another.
+  - A missing sunrise or sunset is one that a window needs. On that date the sun is down at about
+    local noon, or up at about local midnight.
+  - "No window" means that none would start on the validity's dates, days off aside.
+  - An excepted date that the validity doesn't touch is always refused, ahead of any other fault.
 - **`ROUND`.** It adds and loses no window, and each lies within the one that it would be without
   `ROUND`. A time by the sun goes to the nearest multiple of the step on the inward side, and a
   clock time never moves. A schedule that's refused without `ROUND` gets the same refusal with it.
   Any other is refused only if rounding really closes a window up, or moves its start to a day off.
 - **The text.** Read back with nothing but the validity, it gives each window once, and no other,
   and names no date twice. src/reading.stet says how it's read. Writing it never panics.
-- **Approval.** Text is printed at most once, and only if the last answer on whether to print it was
-  `y` or `yes`, in any case. It's the text of the draft whose table was written to standard error,
-  with no failure, just before that question. The table's rows read as that draft's weekdays, starts
-  and ends, and the draft is for the aerodrome, validity and schedule that were last given. Nothing
+- **Approval.** The text is printed at most once, and only after a `y` or `yes` to the last table.
+  That table was written out with no failure, just before the question, and has the text's windows
+  and their weekdays. They're for the aerodrome, validity and schedule that were last given. Nothing
   else can write to standard output but the option parser, as for `--help`, and the line editor.
 
 Where the proofs stop:
+- They don't say that all of the validity's daylight or darkness is covered. A window of the day
+  before isn't part of the schedule, so `SS-SR` at Heathrow from 0000 has none until that evening.
 - They take the program's formula for the sun as the truth, and look for one sunrise and one sunset
   in each local day, on either side of its noon. To say where a window would be, they put a missing
-  one at the noon or midnight when the sun comes closest to the horizon.
+  one at noon or midnight. They only fix those two to within 17 minutes of local mean time.
 - They start from the answers as they were understood, and not as they were typed, except for the
   yes.
-- They follow the table's cells as far as the library that lines them up. Nothing checks that anyone
-  was looking, so a table that's sent to /dev/null counts as shown.
+- They cover what's in the table's cells, but not how it's laid out. Nothing checks that anyone was
+  looking, so a table that's sent to /dev/null counts as shown, and a yes can be typed ahead.
 - Apart from writing the text, they don't rule out a panic.
 
 Checked on every run: the formula never puts noon more than 17 minutes from mean time, or the
@@ -121,11 +123,11 @@ program stops before it shows a table. A test tries that on every day from 2000 
 
 Only tested:
 - The formula for the sun, against a second one at all latitudes, and that SR to SS has no darkness.
-- That a first or last window which may be left out is left out, and not refused, and which fault is
-  named when there are several. Both are compared with a model, at each edge of a window.
-- That of several faults that `ROUND` causes, the first is named. The model checks that too.
+- That the exception under "No lost window" is always made, so that such a window isn't refused.
+- Which fault is named when there are several, with or without `ROUND`.
 - That a window which is typed twice is refused, and not merged.
 - That dates whose windows all agree share a line, and the order of the lines and of their windows.
 - Reading what's typed, including ranges of weekdays and dates, the catalog and its search, and that
   the line editor stays off standard output.
-- The table's layout, heading and lengths, the lines above it, and the wording of the refusals.
+- The table's layout, heading and lengths, and the lines above it.
+- The wording of the refusals, including the dates and times that they print.
