@@ -199,6 +199,28 @@ test "a code that's all digits isn't taken for a number in the list" with scenar
   })
 }
 
+test "a code that isn't in the catalog doesn't pick an aerodrome whose name has it" with scenarios {
+  with_tool(() => {
+    piped = answer("MUHA; 2703010000; 2703022359; SR-SS; yes")
+    expect piped.exit_code == 1 and piped.stdout == ""
+
+    expect answer(each("MUHA; 1", "  MUHA ; 1")).stderr.contains("""
+
+        1  DNMM Lagos Murtala Muhammed
+      Number, or another search: 1
+      DNMM Lagos Murtala Muhammed (6.58N 3.32E)
+      """)
+  })
+}
+
+test "a whole code picks at once, and part of a name only from five characters" with scenarios {
+  with_tool(() => {
+    expect answer("dubl").stderr.contains("dubl\n  1  EIDW Dublin\nNumber, or another search: ")
+    expect answer("dubli").stderr.contains("dubli\nEIDW Dublin (53.42N 6.27W)")
+    expect answer("egll").stderr.contains("egll\nEGLL London Heathrow (51.48N 0.46W)")
+  })
+}
+
 test "text that can't be delivered isn't a success" with scenarios {
   with_tool(() => {
     process = start_command("")
