@@ -1,5 +1,6 @@
 // The questions, in order: aerodrome, validity, schedule, and whether to print it.
 import system
+import unicode
 import ./ask { Asker, Complaint, Span, say }
 import ./catalog { Aerodrome, Catalog }
 import ./draft { Draft }
@@ -99,6 +100,12 @@ fn ask_aerodrome(edit asker: Asker, aerodromes: Catalog) -> Aerodrome {
 }
 
 fn search(aerodromes: Catalog, listed: [Aerodrome], typed: Str) -> Search {
+  // Four characters or fewer never pick an aerodrome, unless they're its code or its number.
+  claim if succeeds and result is :chosen(picked) and unicode.grapheme_count(typed) <= 4 {
+    picked.code.equals_no_case_ascii(typed)
+      or any index, each in listed { typed == "{index + 1}" and identical(each, picked) }
+  }
+
   if typed.is_empty() { fail Complaint { message: "Type part of a code or a name." } }
   for index, aerodrome in listed {
     if typed == "{index + 1}" { return :chosen(aerodrome) }

@@ -19,3 +19,29 @@ test "a whole code picks its aerodrome, unless it's just what a listed one is nu
 
   expect search(aerodromes, listed, code) is :chosen(picked) and picked.code == expected
 }
+
+// These labels are short, or have characters of several bytes or several code points.
+const odd_rows = "Q,Z,0,0\nXX01,Ærøskøbing,0,0\nXX02,Ny-A\u{30a}lesund,0,0\n"
+
+test "any short piece of a label is listed, unless it's a whole code" {
+  aerodromes = catalog.parse(catalog.built_in + odd_rows)
+  everywhere = aerodromes.search("", 100)
+  expect everywhere.size == 76
+  for aerodrome in everywhere {
+    characters = unicode.graphemes(aerodrome.label()).map(each => "{each}")
+    for from in 0..characters.size {
+      for size in 1..=4 {
+        typed = characters[from..].first_items(size).join("").trim()
+        if typed.is_empty() { continue }
+
+        named = everywhere.first_where(each => each.code == typed.upper_ascii())
+        picked: Text? = match search(aerodromes, [], typed) {
+          :chosen(chosen) => chosen.code
+          :candidates(_) => none
+        }
+
+        expect (typed, picked) == (typed, named?.code)
+      }
+    }
+  }
+}
