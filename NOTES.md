@@ -30,6 +30,8 @@
 12. A clock time that was typed is never moved.
 13. Which windows there are is settled from the exact times, before `ROUND` moves any. A schedule
     that's refused without `ROUND` is refused with it, in the same words.
+14. An answer of four characters or fewer never picks an aerodrome, unless it's that aerodrome's
+    whole code, or its number in the list.
 
 ## Other rules
 - A window's day is the UTC date on which it starts, even where the local day differs. A day off is
@@ -94,7 +96,9 @@
 - A refusal for an overlap gives the date and times of both windows, the earlier first. The fault
   belongs to the later window, and comes after that window's other faults. A window that's given
   twice overlaps itself.
-- An aerodrome is picked at once by its whole code, or if it's the only match and has the typed text
-  unbroken. Otherwise up to nine matches are listed, to be picked by number. A number that's in
-  the list comes before a code that's written the same, so `2` is the second match, but `02` isn't.
+- An aerodrome is picked at once by its whole code, or by five characters or more if it's the only
+  match and has them unbroken. Spaces around an answer don't count, and a letter with its accent is
+  one character. Otherwise up to nine matches are listed, even if there's only one, to be picked by
+  number. A number that's in the list comes before a code that's written the same, so `2` is the
+  second match, but `02` isn't.
 - A catalog is refused whole if it's empty, repeats a code, or has a bad position, code or name.

@@ -57,12 +57,16 @@ pub fn Catalog.search(self, typed: Str, limit: Int) -> List<Aerodrome> {
   query.best_match_indexes(@labels, limit).map(index => @aerodromes[index])
 }
 
-// Returns the aerodrome if there's no doubt which is meant. Scattered letters always leave some,
-// since a code that isn't in the catalog may happen to match another aerodrome's name.
+const icao_code_length = 4
+
+// Returns the aerodrome if there's no doubt which is meant. Text as short as a code always leaves
+// some, since a code that isn't in the catalog may be in another aerodrome's name. So do scattered
+// letters.
 pub fn Catalog.identify(self, typed: Str) -> Aerodrome? {
-  named =
-    @aerodromes.first_where(each => each.code.equals_no_case_ascii(typed) or each.label() == typed)
-  if named is some(aerodrome) { return aerodrome }
+  coded = @aerodromes.first_where(each => each.code.equals_no_case_ascii(typed))
+  if coded is some(aerodrome) { return aerodrome }
+  if unicode.grapheme_count(typed) <= icao_code_length { return none }
+  if @aerodromes.first_where(each => each.label() == typed) is some(aerodrome) { return aerodrome }
 
   [only] = @search(typed, 2) else return none
   if text_search.fold(only.label()).contains(text_search.fold(typed)) { only } else { none }
