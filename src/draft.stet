@@ -223,6 +223,21 @@ spec fn is_rounding_fault(
   }
 }
 
+// The exact window starts on a day off. Once it's rounded, it would start on a working day, and
+// some of it would be inside the validity.
+spec fn is_moved_in(
+  validity: Validity,
+  schedule: Schedule,
+  shift: Shift,
+  exact: Window,
+  step: RoundStep,
+) -> Bool {
+  start = rounded_start(shift, exact, step)
+  not is_worked(schedule, shift, exact.start)
+    and is_worked(schedule, shift, start)
+    and max(start, validity.start) < min(rounded_end(shift, exact, step), validity.end)
+}
+
 spec fn without_round(schedule: Schedule) -> Schedule { Schedule { ..schedule, step: none } }
 
 // Settles which windows there are from the exact times, and only then rounds them.
@@ -260,6 +275,17 @@ pub fn plan(position: Position, validity: Validity, schedule: Schedule) -> Draft
       (if shift.hours.start is :clock(clock) { each.start.floor_mod(1440) == clock })
         and (if shift.hours.end is :clock(clock) { each.end.floor_mod(1440) == clock })
         and is_worked(schedule, shift, each.start)
+    }
+  }
+
+  // Of all the days there are, none loses a working day's window to the day off before it.
+  claim if succeeds and schedule.step is some(step) {
+    every shift in schedule.shifts {
+      every day: Day {
+        if window.on_day(position, shift.hours, day) returns exact {
+          not is_moved_in(validity, schedule, shift, exact, step)
+        }
+      }
     }
   }
 

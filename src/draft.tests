@@ -417,6 +417,7 @@ type Verdict =
   | only_days_off
   | closed_up(Int)
   | moved_to_day_off(Int)
+  | moved_from_day_off(Int)
 
 fn verdict(position: Position, period: Validity, typed: Schedule) -> Verdict {
   drafted = plan(position, period, typed) catch refusal {
@@ -442,13 +443,13 @@ fn date_named(problem: window.Problem) -> Day {
   }
 }
 
-// A window that's asked for. `end` is none if it can't be made, and `named` is then the date that
-// its refusal names.
-data Asked { shift: Shift, start: Int, end: Int?, named: Day = 0 }
+// A window that's asked for, by the shift at this place in the schedule. `end` is none if it can't
+// be made, and `named` is then the date that its refusal names.
+data Asked { shift: Size, start: Int, end: Int?, named: Day = 0 }
 
-fn asked_on(position: Position, shift: Shift, day: Day) -> Asked {
-  start = window.nominal_start(position, shift.hours, day)
-  found = window.on_day(position, shift.hours, day) catch problem {
+fn asked_on(position: Position, typed: Schedule, shift: Size, day: Day) -> Asked {
+  start = window.nominal_start(position, typed.shifts[shift].hours, day)
+  found = window.on_day(position, typed.shifts[shift].hours, day) catch problem {
     return Asked { shift, start, end: none, named: date_named(problem) }
   }
 
@@ -479,10 +480,11 @@ fn model(position: Position, period: Validity, typed: Schedule) -> Verdict {
     if not calendar.any(each => is_on(date, each)) { return :stray_date(date) }
   }
 
-  var due = List<Asked>(), lost = List<Asked>(), has_days_off = false
-  for shift in typed.shifts {
+  var due = List<Asked>(), lost = List<Asked>(), off = List<Asked>(), has_days_off = false
+  for at, shift in typed.shifts {
     for day in dates.0 - 7..dates.1 + 7 {
       date = window.nominal_start(position, shift.hours, day) / 1440
+      if is_off(typed, shift, utc.date(date)) { off.push(asked_on(position, typed, at, day)) }
       reaches_in =
         date < dates.0 <= day and window.nominal_end(position, shift.hours, day) > period.start
       if not (dates.0 <= date <= dates.1 or reaches_in) { continue }
@@ -491,12 +493,12 @@ fn model(position: Position, period: Validity, typed: Schedule) -> Verdict {
         continue
       }
 
-      asked = asked_on(position, shift, day)
+      asked = asked_on(position, typed, at, day)
       if reaches_in and asked.end is none { lost.push(asked) } else { due.push(asked) }
     }
   }
 
-  var kept = List<(Int, Int, Shift)>()
+  var kept = List<Asked>()
   for asked in due.sorted_by(each => each.start) {
     start = asked.start
     is_date_used = due.any(other => not other.is_outside(period) and other.uses(start / 1440))
@@ -506,31 +508,41 @@ fn model(position: Position, period: Validity, typed: Schedule) -> Verdict {
 
     end = asked.end else return :bad_window(asked.named)
     if start < period.start or end > period.end { return :outside(start) }
-    if kept.first_where(((_, until, _)) => until > start) is some((other, _, _)) {
-      return :overlap(other, start)
+    if kept.first_where(each => each.end is some(until) and until > start) is some(other) {
+      return :overlap(other.start, start)
     }
 
-    kept.push((start, end, asked.shift))
+    kept.push(asked)
   }
 
   if kept.is_empty() {
     return if has_days_off { :only_days_off } else { :no_windows }
   }
 
-  first_lost = lost.min_by(each => each.start) else return model_rounding(typed, kept)
+  first_lost = lost.min_by(each => each.start) else return model_rounding(period, typed, kept + off)
   :bad_window(first_lost.named)
 }
 
 // Moves each time by the sun inward a minute at a time, until the clock shows a multiple.
-fn model_rounding(typed: Schedule, exact: [(Int, Int, Shift)]) -> Verdict {
+// `exact` has the windows that were kept, and those of the days off.
+fn model_rounding(period: Validity, typed: Schedule, exact: [Asked]) -> Verdict {
   step: Int = typed.step else 1
   var moved = List<(Int, Int)>()
-  for (opens, closes, shift) in exact {
-    var start = opens, end = closes
+  for asked in exact.sorted_by(each => (each.start, each.shift)) {
+    (opens, shift) = (asked.start, typed.shifts[asked.shift])
+    var start = opens
+    var end = asked.end else continue
     while shift.hours.start is not :clock(_) and start % 60 % step != 0 { start += 1 }
     while shift.hours.end is not :clock(_) and end % 60 % step != 0 { end -= 1 }
+    ends_up_off = is_off(typed, shift, utc.date(start / 1440))
+    if is_off(typed, shift, utc.date(opens / 1440)) {
+      is_inside = start < end and start < period.end and end > period.start
+      if is_inside and not ends_up_off { return :moved_from_day_off(opens) }
+      continue
+    }
+
     if end <= start { return :closed_up(opens) }
-    if is_off(typed, shift, utc.date(start / 1440)) { return :moved_to_day_off(opens) }
+    if ends_up_off { return :moved_to_day_off(opens) }
     moved.push((start, end))
   }
 
@@ -626,6 +638,11 @@ test "they match it where rounding crosses midnight, or closes a window up" {
     (dhaka, "2027-03-23", "SR-SS ROUND 15"),
     (dhaka, "2027-03-24", "WED FRI SR-SS, THU 1300-1400 ROUND 15"),
     (dhaka, "2027-03-24", "SR-SR+10 EXC MAR 25 ROUND 15"),
+    (dhaka, "2027-03-28", "MON-FRI SR-SS ROUND 15"),
+    (dhaka, "2027-03-28", "MON-FRI SR-SR+10 1300-1400 ROUND 15"),
+    (dhaka, "2027-03-28", "MON SR-0600, SUN SR-SS ROUND 15"),
+    (dhaka, "2027-03-28", "SUN SR-SR+3, MON-FRI SR+4-0600 ROUND 30"),
+    (london, "2027-03-07", "MON-FRI SS+355-SR ROUND 30"),
     (dhaka, "2027-10-21", "0700-SS SR-0600 ROUND 5"),
     (london, "2027-03-10", "SR to next SR ROUND 10"),
     (london, "2027-03-10", "2200-SR-385 ROUND 30"),
@@ -670,4 +687,29 @@ test "a working week matches it, anywhere" (
       expect_matches_model(position, Validity { start, end }, Schedule { ..typed, step })
     }
   }
+}
+
+type HalfHour = Int where 0 <= it <= 30
+
+// Starts that are drawn at random are seldom near midnight, so the offset puts these there.
+test "days off take away no window that ROUND would start on a working day" (
+  place: samples.Place,
+  first: NoticeDay,
+  event: sun.Event,
+  before_midnight: HalfHour,
+  days_off: Few<Weekday>,
+) {
+  position = place.position()
+  aimed = sun.occurrence(position, event, first).minute + before_midnight
+  offset: schedule.Offset = (720 - aimed).floor_mod(1440) - 720
+  shift = ShortShift { start: :sun(event, offset), minutes: 120, days_off }.shift()
+  end = NoticeTime.of((first + 8) * 1440 + 720) else return
+  period = Validity { start: first * 1440 + 720, end }
+  typed = Schedule { shifts: [shift], step: each(5, 10, 15, 30) }
+  expect_matches_model(position, period, typed)
+
+  daily = Schedule { ..samples.every_day(shift.hours), step: typed.step }
+  (:accepted(all), :accepted(worked)) =
+    (verdict(position, period, daily), verdict(position, period, typed)) else return
+  expect worked == all.filter(((start, _)) => not is_off(typed, shift, utc.date(start / 1440)))
 }
