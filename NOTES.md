@@ -1,13 +1,7 @@
 # Notes
 
 ## Open questions
-- **What if `ROUND` moves a start to 0000 on a day off?** At Dhaka, Friday 2027-03-26 has a sunrise
-  at 2357, which `MON-FRI SR-SS ROUND 15` would move to Saturday. Rule 9 forbids that, so the
-  schedule is refused. The alternatives are to leave that one start unrounded, or to let rule 9 go
-  by the exact start.
-- **What if `ROUND` leaves nothing of a window,** as `ROUND 30` does of `SR-SR+20`? Rules 2 and 7
-  forbid showing it and dropping it, so the schedule is refused. The alternatives are to leave that
-  window out, or unrounded.
+None.
 
 ## Rules that must always hold
 1. No part of any window is outside the notice's validity. A schedule that would put one there is
@@ -37,7 +31,8 @@
 - A window's day is the UTC date on which it starts, even where the local day differs. A day off is
   an excepted date, or a weekday that the window's part doesn't list. A window that runs on into a
   day off stays whole. One that would start on a day off is never a reason to refuse, even if it
-  can't be made, so the rules below aren't about it.
+  can't be made, so the rules below aren't about it. The one exception is where `ROUND` would move
+  it to a working day.
 - An excepted date is also a day off in the year before the validity, as for `SR-SS EXC DEC 31` at
   Sydney from 2027-01-01 0000, whose first window would start on 2026-12-31.
 - To say on which date a window would start, or when it would end, a missing sunrise or sunset
@@ -76,10 +71,12 @@
   `FEB 29` can be read, but the validity has to touch one.
 - Offsets are added after the rounding to the minute, and before `ROUND`.
 - A step is written just as `5`, `10`, `15` or `30`, so `ROUND 05` can't be read.
-- `ROUND` brings no window back: one whose exact start is on a day off stays out, even if it would
-  be moved to 0000 on a working day.
-- A fault that `ROUND` causes is named only if there's no other. It's for the first such window,
-  with its exact date and times. One that both closes up and moves to a day off is said to close up.
+- A day off's window that `ROUND` would move to a working day is refused only if it can be made, and
+  some of it would be inside the validity once it's rounded. That goes for the night before the
+  validity too. One that would close up isn't refused.
+- A fault that `ROUND` causes is named only if the exact times have none. It's for the first such
+  window by exact start, with ties in the order typed, and gives its exact date and times. One that
+  both closes up and moves to a day off is said to close up.
 - Where sunrise or sunset drifts across midnight UTC, a date can have two windows or none. A
   validity in which no window starts is refused. The refusal blames the days asked for only if
   there would be a window without days off. One part alone may have no window.

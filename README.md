@@ -59,7 +59,8 @@ line:
 - Then, in every part, a start by the sun moves later to a multiple of the step on the UTC clock,
   and an end by the sun moves earlier. Clock times never move.
 - A start that moves to 0000 is on the next date. If that's a day off for its part, the schedule is
-  refused. It's also refused if rounding leaves nothing of a window.
+  refused. So it is if a start would move from a day off to a working day, with some of its window
+  inside the validity, or if rounding leaves nothing of a window.
 
 **Sunrise is rounded up to the minute, and sunset down.** Both are for the sun's upper edge on a
 sea-level horizon, with standard refraction, so they can differ from a state's published tables.
@@ -87,8 +88,8 @@ Proved, for every input:
   by dropping the validity's first local day, where its window would start on the UTC date before
   and reach into the validity. Both hold even for a window that lacks its sunrise or sunset, or
   would last 24 hours or more.
-- **Refusals.** The reason for a refusal is true, and is never about a window whose exact start is
-  on a day off:
+- **Refusals.** The reason for a refusal is true. Unless `ROUND` is at fault, it's never about a
+  window that starts on a day off:
   - A window really is outside the validity, is too long, doesn't end after it starts, or overlaps
     another.
   - A missing sunrise or sunset is one that a window needs. On that date the sun is down at about
@@ -98,7 +99,9 @@ Proved, for every input:
 - **`ROUND`.** It adds and loses no window, and each lies within the one that it would be without
   `ROUND`. A time by the sun goes to the nearest multiple of the step on the inward side, and a
   clock time never moves. A schedule that's refused without `ROUND` gets the same refusal with it.
-  Any other is refused only if rounding really closes a window up, or moves its start to a day off.
+  Any other is refused only if rounding really closes a window up, moves its start to a day off, or
+  would move it from a day off to a working day with some of the window inside the validity. That
+  last is always refused, so no working day loses a rounded window to the day off before it.
 - **The text.** Read back with nothing but the validity, it gives each window once, and no other,
   and names no date twice. src/reading.stet says how it's read. Writing it never panics.
 - **Approval.** The text is printed at most once, and only after a `y` or `yes` to the last table.

@@ -34,6 +34,7 @@ pub type Refusal =
   | only_days_off
   | closed_up(exact: Window, start: Minute, end: Minute)
   | moved_to_day_off(exact: Window, start: Minute)
+  | moved_from_day_off(exact: Window, start: Minute)
 
 // A day is due a window if that would start on a UTC date that the validity touches. Far enough
 // east, a day's sun rises on the UTC date before. So one of the validity's own days is also due if
@@ -238,6 +239,42 @@ spec fn is_moved_in(
     and max(start, validity.start) < min(rounded_end(shift, exact, step), validity.end)
 }
 
+spec fn is_made(position: Position, shift: Shift, exact: Window) -> Bool {
+  any day: Day {
+    window.on_day(position, shift.hours, day) returns found and found == exact
+  }
+}
+
+// Of all the days there are, none has a window that's moved in.
+spec fn has_none_moved_in(
+  position: Position,
+  validity: Validity,
+  schedule: Schedule,
+  shift: Shift,
+  step: RoundStep,
+) -> Bool {
+  every day: Day {
+    if window.on_day(position, shift.hours, day) returns exact {
+      not is_moved_in(validity, schedule, shift, exact, step)
+    }
+  }
+}
+
+// The refusal is true of a window that the schedule's hours give on a day off.
+spec fn is_day_off_fault(
+  position: Position,
+  validity: Validity,
+  schedule: Schedule,
+  step: RoundStep,
+  refusal: Refusal,
+) -> Bool {
+  refusal is :moved_from_day_off(named, start) and any shift in schedule.shifts {
+    is_moved_in(validity, schedule, shift, named, step)
+      and start == rounded_start(shift, named, step)
+      and is_made(position, shift, named)
+  }
+}
+
 spec fn without_round(schedule: Schedule) -> Schedule { Schedule { ..schedule, step: none } }
 
 // Settles which windows there are from the exact times, and only then rounds them.
@@ -255,7 +292,10 @@ pub fn plan(position: Position, validity: Validity, schedule: Schedule) -> Draft
     match schedule.step {
       none => succeeds and result.windows == exact.windows
       some(step) => (if succeeds { exact.is_rounded_to(result.windows, schedule, step) })
-        and (if fails refusal { exact.has_rounding_fault(schedule, step, refusal) })
+        and (if fails refusal {
+          exact.has_rounding_fault(schedule, step, refusal)
+            or is_day_off_fault(position, validity, schedule, step, refusal)
+        })
     }
   }
 
@@ -278,20 +318,15 @@ pub fn plan(position: Position, validity: Validity, schedule: Schedule) -> Draft
     }
   }
 
-  // Of all the days there are, none loses a working day's window to the day off before it.
+  // No working day loses its rounded window to the day off before it.
   claim if succeeds and schedule.step is some(step) {
-    every shift in schedule.shifts {
-      every day: Day {
-        if window.on_day(position, shift.hours, day) returns exact {
-          not is_moved_in(validity, schedule, shift, exact, step)
-        }
-      }
-    }
+    every shift in schedule.shifts { has_none_moved_in(position, validity, schedule, shift, step) }
   }
 
   exact = plan_exact(position, validity, Schedule { ..schedule, step: none })
   step = schedule.step else return Draft { validity, windows: exact.windows }
-  Draft { validity, windows: rounded_windows(schedule, exact, step), step }
+  moved_in = first_moved_in(position, validity, schedule, step)
+  Draft { validity, windows: rounded_windows(schedule, exact, moved_in, step), step }
 }
 
 // The windows before ROUND moves them, and the place in the schedule of each one's shift.
@@ -323,17 +358,30 @@ spec fn ExactPlan.has_rounding_fault(
   }
 }
 
-// Fails for the first window that can't be allowed once it's rounded.
-fn rounded_windows(schedule: Schedule, exact: ExactPlan, step: RoundStep) -> List<Window> {
+// Fails for the first window, by its exact start, that can't be allowed once it's rounded.
+fn rounded_windows(
+  schedule: Schedule,
+  exact: ExactPlan,
+  moved_in: MovedIn?,
+  step: RoundStep,
+) -> List<Window> {
   proved require exact.has_shifts_in(schedule)
-  claim if succeeds { exact.is_rounded_to(result, schedule, step) }
-  claim if fails refusal { exact.has_rounding_fault(schedule, step, refusal) }
+  claim if succeeds {
+    moved_in is none and exact.is_rounded_to(result, schedule, step)
+  }
+
+  claim if fails refusal {
+    exact.has_rounding_fault(schedule, step, refusal)
+      or (moved_in is some(first) and refusal == :moved_from_day_off(first.exact, first.start))
+  }
 
   var windows = List<Window>()
   for at, each in exact.windows {
+    if moved_in is some(first) and first.order() < (each.start, exact.shifts[at]) { break }
     windows.push(rounded(schedule, schedule.shifts[exact.shifts[at]], each, step))
   }
 
+  if moved_in is some(first) { fail Refusal.moved_from_day_off(first.exact, first.start) }
   windows
 }
 
@@ -341,13 +389,121 @@ fn rounded(schedule: Schedule, shift: Shift, exact: Window, step: RoundStep) -> 
   claim if succeeds { is_rounded(schedule, shift, exact, step, result) }
   claim if fails refusal { is_rounding_fault(schedule, shift, exact, step, refusal) }
 
+  (start, end) = rounded_times(shift, exact, step)
+  moved = Window(start, end) catch _ { fail Refusal.closed_up(exact, start, end) }
+  if is_day_off(schedule, shift, moved.day()) { fail Refusal.moved_to_day_off(exact, start) }
+  moved
+}
+
+fn rounded_times(shift: Shift, exact: Window, step: RoundStep) -> (Minute, Minute) {
+  claim result.0 == rounded_start(shift, exact, step)
+    and result.1 == rounded_end(shift, exact, step)
+
   proof multiples_are_on_the_clock(exact.start, step)
   proof multiples_are_on_the_clock(exact.end, step)
   start = if shift.hours.start is :sun(_, _) { exact.start.round_up(step) } else { exact.start }
   end = if shift.hours.end is :sun(_, _) { exact.end.round_down(step) } else { exact.end }
-  moved = Window(start, end) catch _ { fail Refusal.closed_up(exact, start, end) }
-  if is_day_off(schedule, shift, moved.day()) { fail Refusal.moved_to_day_off(exact, start) }
-  moved
+  (start, end)
+}
+
+// A day off's window that rounding would start on a working day, at `start`, with some of it inside
+// the validity. `shift` is its shift's place in the schedule.
+data MovedIn { shift: Size, exact: Window, start: Minute }
+
+fn MovedIn.order(self) -> (Minute, Size) { (@exact.start, @shift) }
+
+fn first_moved_in(
+  position: Position,
+  validity: Validity,
+  schedule: Schedule,
+  step: RoundStep,
+) -> MovedIn? {
+  claim if result is some(first) { first.is_real(position, validity, schedule, step) }
+  claim if result is none {
+    every shift in schedule.shifts { has_none_moved_in(position, validity, schedule, shift, step) }
+  }
+
+  var found = List<MovedIn>()
+  for at, shift in schedule.shifts {
+    invariant every each in found { each.is_real(position, validity, schedule, step) }
+    invariant if found.is_empty() {
+      every i in 0..at {
+        has_none_moved_in(position, validity, schedule, schedule.shifts[i], step)
+      }
+    }
+
+    found.append(shift_moved_in(position, validity, schedule, at, step))
+  }
+
+  found.min_by(each => each.order())
+}
+
+fn shift_moved_in(
+  position: Position,
+  validity: Validity,
+  schedule: Schedule,
+  at: Size,
+  step: RoundStep,
+) -> List<MovedIn> {
+  proved require at < schedule.shifts.size
+  claim every each in result { each.is_real(position, validity, schedule, step) }
+  claim if result.is_empty() {
+    has_none_moved_in(position, validity, schedule, schedule.shifts[at], step)
+  }
+
+  shift = schedule.shifts[at]
+  var found = List<MovedIn>()
+  for date in validity.first_day()..validity.last_day() + 1 {
+    invariant every each in found { each.is_real(position, validity, schedule, step) }
+    invariant if found.is_empty() {
+      every earlier in validity.first_day()..date {
+        has_none_moved_to(earlier, position, validity, schedule, shift, step)
+      }
+    }
+
+    if moved_to(date, position, validity, schedule, shift, step) is some(exact) {
+      found.push(MovedIn { shift: at, exact, start: utc.midnight(date) })
+    }
+  }
+
+  prove if found.is_empty() { has_none_moved_in(position, validity, schedule, shift, step) } by {
+    only_midnights_move_in(position, validity, schedule, shift, step)
+  }
+
+  found
+}
+
+// Returns the shift's window that's moved in to the midnight which begins this date.
+fn moved_to(
+  date: Day,
+  position: Position,
+  validity: Validity,
+  schedule: Schedule,
+  shift: Shift,
+  step: RoundStep,
+) -> Window? {
+  claim if result is some(exact) {
+    is_moved_in(validity, schedule, shift, exact, step)
+      and rounded_start(shift, exact, step) == date * 1440
+      and is_made(position, shift, exact)
+  }
+
+  claim if result is none {
+    has_none_moved_to(date, position, validity, schedule, shift, step)
+  }
+
+  :sun(event, offset) = shift.hours.start else return none
+  if not is_day_off(schedule, shift, date - 1) or is_day_off(schedule, shift, date) { return none }
+
+  midnight = utc.midnight(date)
+  day = sun.day_near(position, event, midnight - offset)
+  if not (midnight - step < window.nominal_start(position, shift.hours, day) < midnight) {
+    return none
+  }
+
+  exact = window.on_day(position, shift.hours, day) catch _ { return none }
+  (start, end) = rounded_times(shift, exact, step)
+  if max(start, validity.start) < min(end, validity.end) { exact } else { none }
 }
 
 // Returns the windows in order, or fails for the earliest one that can't be allowed. An early day
@@ -430,7 +586,7 @@ fn plan_exact(position: Position, validity: Validity, schedule: Schedule) -> Exa
 
   // The faults that rounding causes never come from here.
   claim if fails refusal {
-    refusal is not (:closed_up(_, _, _) | :moved_to_day_off(_, _))
+    refusal is not (:closed_up(_, _, _) | :moved_to_day_off(_, _) | :moved_from_day_off(_, _))
   }
 
   if schedule.excepted.first_where(date => not touches(validity, date)) is some(stray) {
@@ -747,5 +903,8 @@ pub fn Refusal.message(self, validity: Validity) -> Text {
     :moved_to_day_off(exact, start) =>
       "The window of {utc.date(exact.day())}, {exact.clock_range()}, would start on a day off once "
         + "it's rounded, at {utc.format(start)}."
+    :moved_from_day_off(exact, start) =>
+      "The window of {utc.date(exact.day())}, {exact.clock_range()}, starts on a day off, but "
+        + "would start on a working day once it's rounded, at {utc.format(start)}."
   }
 }

@@ -430,6 +430,7 @@ fn verdict(position: Position, period: Validity, typed: Schedule) -> Verdict {
       :only_days_off => :only_days_off
       :closed_up(exact, _, _) => :closed_up(exact.start)
       :moved_to_day_off(exact, _) => :moved_to_day_off(exact.start)
+      :moved_from_day_off(exact, _) => :moved_from_day_off(exact.start)
     }
   }
 

@@ -60,6 +60,18 @@ pub spec fn belongs_to(position: Position, event: Event, day: Int, minute: Int) 
   -17 <= minutes_from_noon(position, event, day, minute) <= 720 + 17
 }
 
+// Returns the only local day whose event can be within an hour of this minute.
+pub fn day_near(position: Position, event: Event, minute: Minute) -> Day {
+  claim every day: Day {
+    every other in minute - 60..minute + 60 {
+      if belongs_to(position, event, day, other) { day == result }
+    }
+  }
+
+  toward_noon = if event is :sunrise { half_day / 2 } else { -half_day / 2 }
+  utc.day_of(minute + position.minutes_ahead() + toward_noon)
+}
+
 // A day only lacks its event if the sun is down at noon, or up at midnight.
 spec fn is_polar(position: Position, event: Event, day: Int, minute: Minute, why: Polar) -> Bool {
   from_noon = minutes_from_noon(position, event, day, minute)
