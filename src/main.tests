@@ -74,6 +74,33 @@ test "a working week is drafted from one line" with scenarios {
   })
 }
 
+// Returns the lines about parts that have no window.
+fn part_lines(shown: Str) -> Text {
+  shown.lines().filter(line => line.starts_with("Part ")).join("\n")
+}
+
+test "a part with no window is named just above the table" with scenarios {
+  with_tool(() => {
+    line = "SUN 0900-1000, MON-FRI 0800-1600, SAT 0800-1200 1300-1400"
+    result = answer("EGLL; 2703010000; 2703051800; {line}; yes")
+    expect result.stdout == "MAR 01-05 0800-1600\n" and result.stderr.count("Part ") == 2
+    expect result.stderr.contains("""
+      Sunrise is rounded up to the minute, and sunset down.
+
+      Part 1 has no window in this validity.
+      Part 3 has no window in this validity.
+      Day  Start (UTC)
+      """)
+
+    week = "MON-FRI 0800-1600, SAT 0800-1200"
+    expect part_lines(answer("EGLL; 2703010000; 2703061800; {week}").stderr) == ""
+    for rest in ["2703051800; {week}", "2703061800; {week} EXC MAR 06"] {
+      expect part_lines(answer("EGLL; 2703010000; {rest}").stderr)
+        == "Part 2 has no window in this validity."
+    }
+  })
+}
+
 test "a night that runs on into a day off is shown whole" with scenarios {
   with_tool(() => {
     result = answer("EGLL; 2703242200; 2703290500; 2200-0500 EXC MAR 26; yes")
