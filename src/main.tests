@@ -1,6 +1,8 @@
 // These tests run the real main on a simulated machine.
 import extra/tui
 import server/scenarios { CommandResult, HostProcess, becomes_true, run_command, start_command }
+import ./samples { Few }
+import ./utc
 
 fn with_tool(scene: fn()) {
   scenarios.run(
@@ -98,6 +100,41 @@ test "a part with no window is named just above the table" with scenarios {
       expect part_lines(answer("EGLL; 2703010000; {rest}").stderr)
         == "Part 2 has no window in this validity."
     }
+  })
+}
+
+data Part { weekday: utc.Weekday, windows: Int where 1 <= it <= 3 }
+type Hour = Int where 0 <= it < 24
+type LaterDays = Int where 1 <= it <= 7
+
+// A window's hour tells which part it's from. Its part may lose it to a day off, or to the rule on
+// first and last dates.
+test "each part either has a row in the table or is said to have none" (
+  parts: Few<Part>,
+  from: Hour,
+  until: Hour,
+  days: LaterDays,
+) with scenarios {
+  var typed: List<Text> = ["DLY 0000-0030"]
+  for at, each in parts {
+    hours = List.filled_by(each.windows, nth => ((at + 1) * 6 + nth).zero_pad(2))
+    typed.push("{each.weekday.word} {hours.map(hour => "{hour}00-{hour}30").join(" ")}")
+  }
+
+  period = "270301{from.zero_pad(2)}00; 2703{(1 + days).zero_pad(2)}{until.zero_pad(2)}45"
+  line = typed.join(", ") + each("", " EXC MAR 02", " ROUND 15")
+  with_tool(() => {
+    shown = answer("EGLL; {period}; {line}").stderr
+    rows = shown.lines().filter(row => row.ends_with("0h 30m"))
+    var expected = List<Text>()
+    for at in 0..typed.size {
+      has_row = rows.any(row => row[16..18].to_int() is some(hour) and hour / 6 == at)
+      if not has_row and not rows.is_empty() {
+        expected.push("Part {at + 1} has no window in this validity.")
+      }
+    }
+
+    expect part_lines(shown) == expected.join("\n")
   })
 }
 
