@@ -49,6 +49,7 @@ A working week has several windows, weekdays and dates to leave out:
 - The dates after `EXC` are days off for every part, in every year. Each has to be in the validity.
 - **Days are UTC.** A window's day is the UTC date on which it starts, so Sydney's Monday daylight
   is `SUN SR-SS`. A window that runs on into a day off stays whole.
+- If a part has no window in the table, a line just above the table says so. Parts count from 1.
 
 A schedule may end with `ROUND` and a step of 5, 10, 15 or 30 minutes, so that more days share a
 line:
@@ -88,6 +89,8 @@ Proved, for every input:
   by dropping the validity's first local day, where its window would start on the UTC date before
   and reach into the validity. Both hold even for a window that lacks its sunrise or sunset, or
   would last 24 hours or more.
+- **Empty parts.** The parts that are found to be empty are just those that no window is from.
+  Numbering the parts, and showing the lines about them, is only tested.
 - **Refusals.** The reason for a refusal is true. Unless `ROUND` is at fault, it's never about a
   window that starts on a day off:
   - A window really is outside the validity, is too long, doesn't end after it starts, or overlaps

@@ -12,6 +12,7 @@ import ./window { Window }
 pub type Draft {
   pub readonly validity: Validity,
   pub readonly windows: List<Window>,
+  pub readonly empty_parts: List<Int>,  // The parts that have no window, in the order typed.
   pub readonly step: RoundStep? = none,
 }
   claim not @windows.is_empty()
@@ -323,10 +324,16 @@ pub fn plan(position: Position, validity: Validity, schedule: Schedule) -> Draft
     every shift in schedule.shifts { has_none_moved_in(position, validity, schedule, shift, step) }
   }
 
+  // A part is said to be empty exactly when none of the windows is from it.
+  claim if succeeds and plan_exact(position, validity, without_round(schedule)) returns exact {
+    exact.lacks_just(result.empty_parts, schedule)
+  }
+
   exact = plan_exact(position, validity, Schedule { ..schedule, step: none })
-  step = schedule.step else return Draft { validity, windows: exact.windows }
+  empty_parts = exact.empty_parts(schedule)
+  step = schedule.step else return Draft { validity, windows: exact.windows, empty_parts }
   moved_in = first_moved_in(position, validity, schedule, step)
-  Draft { validity, windows: rounded_windows(schedule, exact, moved_in, step), step }
+  Draft { validity, windows: rounded_windows(schedule, exact, moved_in, step), empty_parts, step }
 }
 
 // The windows before ROUND moves them, and the place in the schedule of each one's shift.
@@ -356,6 +363,22 @@ spec fn ExactPlan.has_rounding_fault(
   @has_shifts_in(schedule) and any at, each in @windows {
     is_rounding_fault(schedule, schedule.shifts[@shifts[at]], each, step, refusal)
   }
+}
+
+spec fn ExactPlan.lacks_just(self, parts: [Int], schedule: Schedule) -> Bool {
+  @has_shifts_in(schedule) and every part: Int {
+    parts.has(part)
+      == ((any shift in schedule.shifts { shift.part == part })
+        and every at in @shifts { schedule.shifts[at].part != part })
+  }
+}
+
+fn ExactPlan.empty_parts(self, schedule: Schedule) -> List<Int> {
+  proved require @has_shifts_in(schedule)
+  claim @lacks_just(result, schedule)
+
+  used = Set.of(@shifts.map(at => schedule.shifts[at].part))
+  Set.of(schedule.shifts.map(shift => shift.part)).filter(part => not used.has(part)).keys()
 }
 
 // Fails for the first window, by its exact start, that can't be allowed once it's rounded.

@@ -206,6 +206,7 @@ fn review(edit asker: Asker, place: Aerodrome, drafted: Draft) -> Bool {
   }
 
   say("")
+  for part in drafted.empty_parts { say("Part {part} has no window in this validity.") }
   if Stderr.write("{report.windows_table(drafted)}\n".bytes) is :failed(reason) {
     fail NotShown { reason }
   }

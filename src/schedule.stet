@@ -21,8 +21,8 @@ pub type Term = clock(ClockTime) | sun(sun.Event, Offset)
 // One window, as it's typed. `says_next` is true if the end was written with NEXT.
 pub data Hours { start: Term, end: Term, says_next: Bool = false }
 
-// One of a part's windows, with that part's days.
-pub data Shift { weekdays: List<Weekday>, hours: Hours }
+// One of a part's windows, with that part's days. Parts count from 1, as typed.
+pub data Shift { weekdays: List<Weekday>, hours: Hours, part: Int = 1 }
 
 // ROUND moves times by the sun to a multiple of this many minutes.
 pub type RoundStep = Int where it is 5 | 10 | 15 | 30
@@ -52,10 +52,12 @@ pub data Unreadable { start: Size, end: Size, reason: Reason }
 pub fn parse(line: Str) -> Schedule {
   var reader = Reader { line }
   first_days = reader.days() else every_weekday()
-  var shifts = reader.shifts(first_days)
+  var part = 1
+  var shifts = reader.shifts(part, first_days)
   while reader.eat(",") {
+    part += 1
     days = reader.days() else fail reader.peek().unreadable(:no_days)
-    shifts.append(reader.shifts(days))
+    shifts.append(reader.shifts(part, days))
   }
 
   has_dates = reader.eat("EXC")
@@ -163,9 +165,12 @@ fn Reader.weekday(edit self) -> Weekday? {
 }
 
 // Reads a part's windows.
-fn Reader.shifts(edit self, weekdays: [Weekday]) -> List<Shift> {
+fn Reader.shifts(edit self, part: Int, weekdays: [Weekday]) -> List<Shift> {
   var shifts = List<Shift>()
-  while shifts.is_empty() or @is_at_term() { shifts.push(Shift { weekdays, hours: @hours() }) }
+  while shifts.is_empty() or @is_at_term() {
+    shifts.push(Shift { weekdays, hours: @hours(), part })
+  }
+
   shifts
 }
 

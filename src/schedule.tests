@@ -34,11 +34,11 @@ data Part { weekdays: Few<Weekday>, windows: Few<Hours> }
 
 test "any schedule can be typed, and is never marked on the way" (parts: Few<Part>, has_to: Bool) {
   var pieces = List<Text>(), shifts = List<Shift>()
-  for part in parts {
+  for at, part in parts {
     weekdays = Set.of(part.weekdays).keys()
     days = weekdays.map(weekday => weekday.word).join(" ")
     pieces.push(days + " " + part.windows.map(hours => typed_hours(hours, has_to)).join(" "))
-    shifts.append(part.windows.map(hours => Shift { weekdays, hours }))
+    shifts.append(part.windows.map(hours => Shift { weekdays, hours, part: at + 1 }))
   }
 
   line = pieces.join(", ")
