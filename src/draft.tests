@@ -118,6 +118,16 @@ test "the first date with no sunrise is named" {
     == "There's no sunrise on 2027-06-10: the sun stays up."
 }
 
+test "a missing event is named by its local day, if its UTC date has another" {
+  troll = Position { latitude: -71.96, longitude: 2.45 }
+  expect outcome(troll, "2711100000", "2711102359", "SR-1200")
+    == "There's no sunrise for the local day of 2027-11-11: the sun stays up."
+  expect outcome(troll, "2701310000", "2702012359", "1200-SS")
+    == "There's no sunset for the local day of 2027-01-31: the sun stays up."
+  expect outcome(troll, "2712010000", "2712022359", "SR-1200")
+    == "There's no sunrise on 2027-12-01: the sun stays up."
+}
+
 test "a validity may end just before the polar night" {
   expect outcome(tromso, "2711260000", "2711272359", "SR-SS").count(", ") == 1
 }
