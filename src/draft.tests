@@ -416,6 +416,56 @@ test "each sunrise or sunset in the validity starts a window, anywhere" (
   expect drafted.windows.map(each => each.start) == expected
 }
 
+fn has_event(position: Position, event: sun.Event, from: Int, until: Int) -> Bool {
+  step = if event is :sunrise { -1 } else { 1 }
+  for minute in from..until {
+    if sun.is_up(position, minute) and not sun.is_up(position, minute + step) { return true }
+  }
+
+  false
+}
+
+// Reads the refusal as a person would, and looks at every minute of the day that it names.
+fn expect_true_of_the_sun(position: Position, event: sun.Event, refusal: Str) {
+  if not refusal.starts_with("There's no ") { return }
+  (what, _) = refusal.cut(':')
+  (form, some(date)) = what.cut_last(' ') else panic("it names a date")
+  named = samples.day(date)
+  if form == "There's no {event.name} on" {
+    expect (refusal, has_event(position, event, named * 1440, (named + 1) * 1440))
+      == (refusal, false)
+    return
+  }
+
+  expect form == "There's no {event.name} for the local day of"
+  lacking = sun.occurrence(position, event, named)
+  expect lacking.missing is some(why) and refusal.ends_with(": {why.description}.")
+  midnight = lacking.minute.round_down(1440)
+  expect has_event(position, event, midnight, midnight + 1440)
+}
+
+type PolarLatitude = Int where 66 <= it <= 90
+type Meridian = Int where -180 <= it <= 180
+
+test "no refusal denies a sunrise or a sunset that happens, as a polar day begins or ends" (
+  degrees: PolarLatitude,
+  is_south: Bool,
+  east: Meridian,
+  event: sun.Event,
+) {
+  position = samples.Place { north: if is_south { -degrees } else { degrees }, east }.position()
+  for day in samples.day("2027-01-01")..samples.day("2028-01-01") {
+    today = sun.occurrence(position, event, day)
+    if today.missing == sun.occurrence(position, event, day + 1).missing { continue }
+    for date in day - 1..=day + 2 {
+      for line in ["{event.term}-{event.term}+1", "0000 to next {event.term}"] {
+        refusal = outcome(position, "{utc.date(date)} 0000", "{utc.date(date)} 2359", line)
+        expect_true_of_the_sun(position, event, refusal)
+      }
+    }
+  }
+}
+
 // How a validity's schedule should turn out. A refusal has the date that it names.
 type Verdict =
   | accepted(List<(Int, Int)>)
