@@ -1,7 +1,10 @@
 # Notes
 
 ## Open questions
-None.
+- **How should a refusal read at a pole, when the year's one sunrise comes after local noon?** That
+  day is refused as having none, and its UTC date does have one, so the refusal is "There's no
+  sunrise for the local day of …: the sun stays down." That's only true until noon. The same goes for
+  a sunset before noon. The alternatives are words of its own, or to accept that sunrise.
 
 ## Rules that must always hold
 1. No part of any window is outside the notice's validity. A schedule that would put one there is
@@ -26,6 +29,7 @@ None.
     that's refused without `ROUND` is refused with it, in the same words.
 14. An answer of four characters or fewer never picks an aerodrome, unless it's that aerodrome's
     whole code, or its number in the list.
+15. What a refusal says is true, including the date that it names.
 
 ## Other rules
 - A window's day is the UTC date on which it starts, even where the local day differs. A day off is
@@ -82,10 +86,12 @@ None.
   there would be a window without days off. One part alone may have no window.
 - A sunrise is only looked for before local noon, and a sunset after it. At a pole, the year's one
   sunrise can come at any hour, so its day may be refused as having none.
+- A missing sunrise or sunset is named by the UTC date on which it would be. If the sun does rise,
+  or set, at any minute of that date, the refusal names "the local day" that lacks it instead.
 - An excepted date that the validity doesn't touch is refused before any other fault, and the first
   that was typed is named.
 - Otherwise a refusal is for the first window at fault, in order of their starts, with ties in the
-  order typed. All dates are UTC, and may be before the validity. The exception is a window from the
+  order typed. Its dates may be before the validity, and are UTC unless it says "local day". The exception is a window from the
   date before that can't be made: it's named only if nothing else is wrong with the exact times. So
   if no window starts in the validity at all, that's what the refusal says.
 - If a schedule has just one window, which drift starts twice on the first date, and both have ended

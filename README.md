@@ -66,6 +66,9 @@ line:
 **Sunrise is rounded up to the minute, and sunset down.** Both are for the sun's upper edge on a
 sea-level horizon, with standard refraction, so they can differ from a state's published tables.
 
+**A local day goes by longitude,** and not by time zones or the date line. So it's a day behind the
+calendar in places such as Samoa.
+
 ## The catalog
 src/aerodromes.csv is built in. It's a sample, whose positions are approximate and weren't checked
 against any AIP. For real notices, pass your own with `--catalog FILE`, in the same form: a CSV file
@@ -95,8 +98,8 @@ Proved, for every input:
   window that starts on a day off:
   - A window really is outside the validity, is too long, doesn't end after it starts, or overlaps
     another.
-  - A missing sunrise or sunset is one that a window needs. On that date the sun is down at about
-    local noon, or up at about local midnight.
+  - A missing sunrise or sunset is one that a window needs. On that local day the sun is down at
+    about noon, or up at about midnight.
   - "No window" means that none would start on the validity's dates, days off aside.
   - An excepted date that the validity doesn't touch is always refused, ahead of any other fault.
 - **`ROUND`.** It adds and loses no window, and each lies within the one that it would be without
@@ -136,4 +139,5 @@ Only tested:
 - Reading what's typed, including ranges of weekdays and dates, the catalog and its search, and that
   the line editor stays off standard output.
 - The table's layout, heading and lengths, and the lines above it.
-- The wording of the refusals, including the dates and times that they print.
+- The wording of the refusals, including the dates and times that they print, and that none denies
+  a sunrise or a sunset on a date that has one.

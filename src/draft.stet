@@ -894,7 +894,7 @@ fn windows_of(position: Position, validity: Validity, slots: [Slot]) -> List<Win
   windows
 }
 
-pub fn Refusal.message(self, validity: Validity) -> Text {
+pub fn Refusal.message(self, position: Position, validity: Validity) -> Text {
   match self {
     :stray_date(date) =>
       "{utc.months[date.month - 1]} {date.day.zero_pad(2)} isn't in the validity."
@@ -907,8 +907,13 @@ pub fn Refusal.message(self, validity: Validity) -> Text {
 
       "The window of {utc.date(found.day())}, {found.clock_range()}, {limit}."
     }
-    :bad_window(_, :no_event(day, event, why)) =>
-      "There's no {event.name} on {utc.date(day)}: {why.description}."
+    :bad_window(_, :no_event(local_day, date, event, why)) => if sun.happens_on(
+      position, event, date,
+    ) {
+      "There's no {event.name} for the local day of {utc.date(local_day)}: {why.description}."
+    } else {
+      "There's no {event.name} on {utc.date(date)}: {why.description}."
+    }
     :bad_window(_, :not_after_start(start, end)) =>
       "The window of {utc.date(utc.day_of(start))} wouldn't end after it starts: it would run from "
         + "{utc.format(start)} to {utc.format(end)}."

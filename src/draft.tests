@@ -8,7 +8,7 @@ import ./validity { NoticeTime }
 fn outcome(position: Position, from: Str, until: Str, line: Str) -> Text {
   period = between(from, until)
   typed = schedule.parse(line)
-  drafted = plan(position, period, typed) catch refusal { return refusal.message(period) }
+  drafted = plan(position, period, typed) catch refusal { return refusal.message(position, period) }
   drafted.windows.map(each => "{utc.date(each.day()).day} {each.clock_range()}").join(", ")
 }
 
@@ -401,7 +401,7 @@ test "each sunrise or sunset in the validity starts a window, anywhere" (
   period = Validity { start: first * 1440, end }
   daily = samples.every_day(Hours { start: :sun(event, offset), end: :sun(event, offset + 1) })
   drafted = plan(position, period, daily) catch refusal {
-    expect refusal is :bad_window(_, :no_event(_, _, _)) and place.north.abs() >= 65
+    expect refusal is :bad_window(_, :no_event(_, _, _, _)) and place.north.abs() >= 65
     return
   }
 
@@ -499,7 +499,7 @@ fn verdict(position: Position, period: Validity, typed: Schedule) -> Verdict {
 
 fn date_named(problem: window.Problem) -> Day {
   match problem {
-    :no_event(date, _, _) => date
+    :no_event(_, date, _, _) => date
     :not_after_start(start, _) | :too_long(start, _) => start / 1440
   }
 }

@@ -174,7 +174,7 @@ fn ask_until_approved(edit asker: Asker, place: Aerodrome, period: Validity) -> 
   loop {
     daily = try ask_schedule(edit asker)
     drafted = draft.plan(place.position(), period, daily) catch refusal {
-      say("Refused. {refusal.message(period)}\n{advice(refusal)}")
+      say("Refused. {refusal.message(place.position(), period)}\n{advice(refusal)}")
       continue
     }
 

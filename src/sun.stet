@@ -119,6 +119,19 @@ pub fn occurrence(position: Position, event: Event, day: Day) -> Occurrence {
   Occurrence { minute: light }
 }
 
+// Looks at every minute of the UTC date, since near a pole the event can come at any hour.
+pub fn happens_on(position: Position, event: Event, date: Day) -> Bool {
+  claim result
+    == any minute in date * 1440..(date + 1) * 1440 { happens_at(position, event, minute) }
+
+  toward_dark = if event is :sunrise { -1 } else { 1 }
+  for minute in utc.midnight(date)..utc.midnight(date + 1) {
+    if is_up(position, minute) and not is_up(position, minute + toward_dark) { return true }
+  }
+
+  false
+}
+
 pub fn is_up(position: Position, minute: Minute) -> Bool {
   sun = place_at(minute)
   solar_minutes = F64(utc.clock_time(minute)) + 4.0 * position.longitude + sun.minutes_fast

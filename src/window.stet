@@ -8,8 +8,9 @@ import ./utc { Day, Minute }
 pub type Window { pub readonly start: Minute, pub readonly end: Minute }
   claim @start < @end < @start + utc.minutes_per_day
 
+// In `no_event`, `date` is the UTC date on which the local day's missing event would be.
 pub type Problem =
-  | no_event(day: Day, event: sun.Event, why: sun.Polar)
+  | no_event(local_day: Day, date: Day, event: sun.Event, why: sun.Polar)
   | not_after_start(start: Minute, end: Minute)
   | too_long(start: Minute, end: Minute)
 
@@ -111,12 +112,12 @@ spec fn needs(term: Term, event: sun.Event) -> Bool { term is :sun(used, _) and 
 // What the problem says of the hours on `day` is true.
 pub spec fn Problem.is_real(self, hours: Hours, position: Position, day: Int) -> Bool {
   match self {
-    :no_event(date, event, why) => (needs(hours.start, event)
+    :no_event(local_day, date, event, why) => (needs(hours.start, event)
+        and local_day == day
         and sun.is_lacking(position, event, day, date, why))
-      or (needs(hours.end, event) and any last: Day {
-        is_end_day(hours, position, day, nominal_start(position, hours, day), last)
-          and sun.is_lacking(position, event, last, date, why)
-      })
+      or (needs(hours.end, event)
+        and is_end_day(hours, position, day, nominal_start(position, hours, day), local_day)
+        and sun.is_lacking(position, event, local_day, date, why))
     :not_after_start(start, end) => asks_for(hours, position, day, start, end) and end <= start
     :too_long(start, end) => asks_for(hours, position, day, start, end) and end >= start + 1440
   }
@@ -198,15 +199,15 @@ fn end_day(position: Position, hours: Hours, day: Day, start: Minute) -> Day {
 }
 
 fn time_of(position: Position, term: Term, day: Day) -> Minute {
-  claim if fails Problem.no_event(date, lacking, why) {
-    needs(term, lacking) and sun.is_lacking(position, lacking, day, date, why)
+  claim if fails Problem.no_event(local_day, date, lacking, why) {
+    needs(term, lacking) and local_day == day and sun.is_lacking(position, lacking, day, date, why)
   }
 
   match term {
     :clock(clock) => utc.midnight(day) + clock
     :sun(event, offset) => {
       Occurrence { minute, missing } = sun.occurrence(position, event, day)
-      if missing is some(why) { fail Problem.no_event(utc.day_of(minute), event, why) }
+      if missing is some(why) { fail Problem.no_event(day, utc.day_of(minute), event, why) }
       minute + offset
     }
   }

@@ -48,9 +48,9 @@ test "a window is shorter than a day" {
 }
 
 test "a missing sunrise or sunset is refused, but only if the schedule needs it" {
-  expect shown(tromso, "SR-1200") fails :no_event(_, :sunrise, :night)
-  expect shown(tromso, "0800-SS") fails :no_event(_, :sunset, :night)
-  expect shown(tromso, "SS-SR", "2027-06-21") fails :no_event(_, :sunset, :day)
+  expect shown(tromso, "SR-1200") fails :no_event(_, _, :sunrise, :night)
+  expect shown(tromso, "0800-SS") fails :no_event(_, _, :sunset, :night)
+  expect shown(tromso, "SS-SR", "2027-06-21") fails :no_event(_, _, :sunset, :day)
   expect shown(tromso, "0800-1600") == "2027-01-10 0800 to 2027-01-10 1600"
 }
 
@@ -91,7 +91,7 @@ test "between a clock time and the sun, a window ends at the first chance" (
   (start, end) = if starts_at_clock { terms } else { (terms.1, terms.0) }
   window = on_day(position, Hours { start, end, says_next }, on) catch problem {
     is_justified = match problem {
-      :no_event(_, _, _) => place.north.abs() >= 65
+      :no_event(_, _, _, _) => place.north.abs() >= 65
       :not_after_start(from, to) => not says_next and from - 360 < to <= from
       :too_long(from, to) => says_next and to - from >= 1440
     }
