@@ -242,6 +242,16 @@ test "one part may have no window, but not all of them" {
     == "No window starts on 2027-10-22, the validity's only date."
 }
 
+test "the days aren't blamed if no other days would have a window" {
+  line = each("", "MON-FRI ", "TUE ") + "SR+60-SS"
+  expect outcome(aerodrome("ENTC"), "2707260000", "2707262359", line)
+    == "No window starts on 2027-07-26, the validity's only date."
+  expect outcome(aerodrome("ENSB"), "2808240000", "2808242359", "THU SR+30-SS")
+    == "No window starts on 2028-08-24, the validity's only date."
+  expect outcome(aerodrome("ENTC"), "2707260000", "2707262359", "TUE 0800-1600")
+    == "No window falls on the days asked for."
+}
+
 test "no window starts on an excepted date, but one may run on into it" {
   expect outcome(london, "2703242200", "2703290500", "2200-0500 EXC MAR 26")
     == "24 2200-0500, 25 2200-0500, 27 2200-0500, 28 2200-0500"
