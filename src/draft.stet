@@ -607,6 +607,13 @@ fn plan_exact(position: Position, validity: Validity, schedule: Schedule) -> Exa
     }
   }
 
+  // The days are only blamed if some day would be due a window without them.
+  claim if fails Refusal.only_days_off {
+    any shift in schedule.shifts {
+      any day: Day { is_due(position, validity, shift.hours, day) }
+    }
+  }
+
   // The faults that rounding causes never come from here.
   claim if fails refusal {
     refusal is not (:closed_up(_, _, _) | :moved_to_day_off(_, _) | :moved_from_day_off(_, _))

@@ -496,7 +496,10 @@ fn verdict(position: Position, period: Validity, typed: Schedule) -> Verdict {
       :outside(found) => :outside(found.start)
       :bad_window(_, problem) => :bad_window(date_named(problem))
       :overlap(earlier, later) => :overlap(earlier.start, later.start)
-      :no_windows => :no_windows
+      :no_windows => {
+        expect period.first_day() == period.last_day()  // Its words say that there's only one date.
+        :no_windows
+      }
       :only_days_off => :only_days_off
       :closed_up(exact, _, _) => :closed_up(exact.start)
       :moved_to_day_off(exact, _) => :moved_to_day_off(exact.start)
@@ -551,18 +554,18 @@ fn model(position: Position, period: Validity, typed: Schedule) -> Verdict {
     if not calendar.any(each => is_on(date, each)) { return :stray_date(date) }
   }
 
-  var due = List<Asked>(), lost = List<Asked>(), off = List<Asked>(), has_days_off = false
+  var due = List<Asked>(), lost = List<Asked>(), off = List<Asked>()
   for at, shift in typed.shifts {
     for day in dates.0 - 7..dates.1 + 7 {
       date = window.nominal_start(position, shift.hours, day) / 1440
-      if is_off(typed, shift, utc.date(date)) { off.push(asked_on(position, typed, at, day)) }
+      if is_off(typed, shift, utc.date(date)) {
+        off.push(asked_on(position, typed, at, day))
+        continue
+      }
+
       reaches_in =
         date < dates.0 <= day and window.nominal_end(position, shift.hours, day) > period.start
       if not (dates.0 <= date <= dates.1 or reaches_in) { continue }
-      if is_off(typed, shift, utc.date(date)) {
-        has_days_off = true
-        continue
-      }
 
       asked = asked_on(position, typed, at, day)
       if reaches_in and asked.end is none { lost.push(asked) } else { due.push(asked) }
@@ -587,7 +590,12 @@ fn model(position: Position, period: Validity, typed: Schedule) -> Verdict {
   }
 
   if kept.is_empty() {
-    return if has_days_off { :only_days_off } else { :no_windows }
+    daily = Schedule {
+      shifts: typed.shifts.flat_map(shift => samples.every_day(shift.hours).shifts),
+    }
+
+    would_help = typed != daily and model(position, period, daily) != :no_windows
+    return if would_help { :only_days_off } else { :no_windows }
   }
 
   first_lost = lost.min_by(each => each.start) else return model_rounding(period, typed, kept + off)
@@ -695,6 +703,16 @@ test "they match it with several windows a day" {
     (tromso, "2027-07-25", "SR-1200 SR-60-1200"),
     (tromso, "2027-11-26", "SR-1200 1300-1400"),
   )
+  expect_edges_match_model(position, samples.day(first), schedule.parse(line))
+}
+
+test "they match it on any one weekday, where a date has no start" {
+  (position, first, hours) = each(
+    (tromso, "2027-07-25", "SR+60-SS"),
+    (dhaka, "2027-10-21", "SR-SS"),
+    (dhaka, "2027-10-21", "SR to next SR"),
+  )
+  line = "{each(Weekday.all).word} {hours}"
   expect_edges_match_model(position, samples.day(first), schedule.parse(line))
 }
 
