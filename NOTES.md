@@ -82,8 +82,8 @@
   window by exact start, with ties in the order typed, and gives its exact date and times. One that
   both closes up and moves to a day off is said to close up.
 - Where sunrise or sunset drifts across midnight UTC, a date can have two windows or none. A
-  validity in which no window starts is refused. The refusal blames the days asked for only if
-  there would be a window without days off. One part alone may have no window.
+  validity in which no window starts is refused. The refusal blames the days asked for unless the
+  same hours, daily, would get "No window starts on" too.
 - A sunrise is only looked for before local noon, and a sunset after it. At a pole, the year's one
   sunrise can come at any hour, so its day may be refused as having none.
 - A missing sunrise or sunset is named by the UTC date on which it would be. If the sun does rise,

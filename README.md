@@ -100,7 +100,8 @@ Proved, for every input:
     another.
   - A missing sunrise or sunset is one that a window needs. On that local day the sun is down at
     about noon, or up at about midnight.
-  - "No window" means that none would start on the validity's dates, days off aside.
+  - "No window" means that none would start on the validity's dates, days off aside. The days asked
+    for are only blamed if the same hours would be due a window on some other day.
   - An excepted date that the validity doesn't touch is always refused, ahead of any other fault.
 - **`ROUND`.** It adds and loses no window, and each lies within the one that it would be without
   `ROUND`. A time by the sun goes to the nearest multiple of the step on the inward side, and a

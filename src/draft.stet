@@ -629,7 +629,8 @@ fn plan_exact(position: Position, validity: Validity, schedule: Schedule) -> Exa
   exact = scheduled_windows(position, validity, schedule, slots)
   if exact.windows.is_empty() {
     proof nothing_is_due(position, validity, schedule, slots)
-    fail if slots.size < daily.size { Refusal.only_days_off } else { Refusal.no_windows }
+    is_any_due = daily.any(slot => not slot.is_lost(position, validity))
+    fail if is_any_due { Refusal.only_days_off } else { Refusal.no_windows }
   }
 
   check_early_days(position, validity, slots)
@@ -661,7 +662,7 @@ fn without_days_off(
 ) -> List<Slot> {
   proved require is_in_order(slots)
   proved require every slot in slots { is_slot(position, validity, schedule, slot) }
-  claim is_in_order(result) and (result.size < slots.size or result == slots)
+  claim is_in_order(result)
   claim every slot in result { is_worked_slot(position, validity, schedule, slot) }
   claim every slot in slots {
     if is_worked(schedule, schedule.shifts[slot.shift], slot.start) { result.has(slot) }
