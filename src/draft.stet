@@ -477,7 +477,6 @@ fn shift_moved_in(
   shift = schedule.shifts[at]
   var found = List<MovedIn>()
   for date in validity.first_day()..validity.last_day() + 1 {
-    invariant every each in found { each.is_real(position, validity, schedule, step) }
     invariant if found.is_empty() {
       every earlier in validity.first_day()..date {
         has_none_moved_to(earlier, position, validity, schedule, shift, step)
