@@ -58,3 +58,11 @@ check(
     "MON-FRI SR+30-1200 1300-SS, SAT 0800-1200 EXC DEC 25-26 FEB 29",
     sum([2, 2, 2, 2, 2, 1, 0][date.weekday()] for date in worked),
 )
+
+# Three times a week, ROUND has to look for a start that it would move from a day off.
+check(
+    "EGLL",
+    "2099-12-31 2359",
+    "MON WED FRI SR-SS EXC DEC 25-26 FEB 29 ROUND 15",
+    sum(date.weekday() in (0, 2, 4) for date in worked),
+)
