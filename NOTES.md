@@ -3,8 +3,9 @@
 ## Open questions
 - **How should a refusal read at a pole, when the year's one sunrise comes after local noon?** That
   day is refused as having none, and its UTC date does have one, so the refusal is "There's no
-  sunrise for the local day of …: the sun stays down." That's only true until noon. The same goes for
-  a sunset before noon. The alternatives are words of its own, or to accept that sunrise.
+  sunrise for the local day of …: the sun stays down." That's only true until noon, so it falls
+  short of rule 15. The same goes for a sunset before noon. The alternatives are words of its own,
+  or to accept that sunrise.
 
 ## Rules that must always hold
 1. No part of any window is outside the notice's validity. A schedule that would put one there is
@@ -91,9 +92,10 @@
 - An excepted date that the validity doesn't touch is refused before any other fault, and the first
   that was typed is named.
 - Otherwise a refusal is for the first window at fault, in order of their starts, with ties in the
-  order typed. Its dates may be before the validity, and are UTC unless it says "local day". The exception is a window from the
-  date before that can't be made: it's named only if nothing else is wrong with the exact times. So
-  if no window starts in the validity at all, that's what the refusal says.
+  order typed. The exception is a window from the date before that can't be made: it's named only if
+  nothing else is wrong with the exact times. So if no window starts in the validity at all, that's
+  what the refusal says.
+- A refusal's dates may be before the validity, and are UTC unless it says "local day".
 - If a schedule has just one window, which drift starts twice on the first date, and both have ended
   by the validity's start, the refusal names the second.
 - A refusal for an overlap gives the date and times of both windows, the earlier first. The fault

@@ -101,7 +101,8 @@ Proved, for every input:
   - A missing sunrise or sunset is one that a window needs. On that local day the sun is down at
     about noon, or up at about midnight.
   - "No window" means that none would start on the validity's dates, days off aside. The days asked
-    for are only blamed if the same hours would be due a window on some other day.
+    for are only blamed if, without days off, a window would start on those dates, or one for the
+    validity's own days would reach into it.
   - An excepted date that the validity doesn't touch is always refused, ahead of any other fault.
 - **`ROUND`.** It adds and loses no window, and each lies within the one that it would be without
   `ROUND`. A time by the sun goes to the nearest multiple of the step on the inward side, and a
@@ -109,6 +110,8 @@ Proved, for every input:
   Any other is refused only if rounding really closes a window up, moves its start to a day off, or
   would move it from a day off to a working day with some of the window inside the validity. That
   last is always refused, so no working day loses a rounded window to the day off before it.
+- **Short answers.** The search never picks an aerodrome for four characters or fewer, unless
+  they're its code or its number in the list. That a code does pick it is only tested.
 - **The text.** Read back with nothing but the validity, it gives each window once, and no other,
   and names no date twice. src/reading.stet says how it's read. Writing it never panics.
 - **Approval.** The text is printed at most once, and only after a `y` or `yes` to the last table.
@@ -123,7 +126,7 @@ Where the proofs stop:
   in each local day, on either side of its noon. To say where a window would be, they put a missing
   one at noon or midnight. They only fix those two to within 17 minutes of local mean time.
 - They start from the answers as they were understood, and not as they were typed, except for the
-  yes.
+  yes and a short answer to the search.
 - They cover what's in the table's cells, but not how it's laid out. Nothing checks that anyone was
   looking, so a table that's sent to /dev/null counts as shown, and a yes can be typed ahead.
 - Apart from writing the text, they don't rule out a panic.
@@ -140,5 +143,5 @@ Only tested:
 - Reading what's typed, including ranges of weekdays and dates, the catalog and its search, and that
   the line editor stays off standard output.
 - The table's layout, heading and lengths, and the lines above it.
-- The wording of the refusals, including the dates and times that they print, and that none denies
-  a sunrise or a sunset on a date that has one.
+- The wording of the refusals, including the dates and times that they print, and that none says
+  there's no sunrise or sunset "on" a UTC date that has one.

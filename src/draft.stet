@@ -495,7 +495,8 @@ fn shift_moved_in(
   found
 }
 
-// Returns the shift's window that's moved in to the midnight which begins this date.
+// Returns the shift's window that's moved in to the midnight which begins this date. The sun is
+// slow to work out, so the days off are looked at first.
 fn moved_to(
   date: Day,
   position: Position,
@@ -914,12 +915,14 @@ pub fn Refusal.message(self, position: Position, validity: Validity) -> Text {
 
       "The window of {utc.date(found.day())}, {found.clock_range()}, {limit}."
     }
-    :bad_window(_, :no_event(local_day, date, event, why)) => if sun.happens_on(
-      position, event, date,
-    ) {
-      "There's no {event.name} for the local day of {utc.date(local_day)}: {why.description}."
-    } else {
-      "There's no {event.name} on {utc.date(date)}: {why.description}."
+    :bad_window(_, :no_event(local_day, date, event, why)) => {
+      when = if sun.happens_on(position, event, date) {
+        "for the local day of {utc.date(local_day)}"
+      } else {
+        "on {utc.date(date)}"
+      }
+
+      "There's no {event.name} {when}: {why.description}."
     }
     :bad_window(_, :not_after_start(start, end)) =>
       "The window of {utc.date(utc.day_of(start))} wouldn't end after it starts: it would run from "
