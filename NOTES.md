@@ -1,12 +1,5 @@
 # Notes
 
-## Open questions
-- **How should a refusal read at a pole, when the year's one sunrise comes after local noon?** That
-  day is refused as having none, and its UTC date does have one, so the refusal is "There's no
-  sunrise for the local day of …: the sun stays down." That's only true until noon, so it falls
-  short of rule 15. The same goes for a sunset before noon. The alternatives are words of its own,
-  or to accept that sunrise.
-
 ## Rules that must always hold
 1. No part of any window is outside the notice's validity. A schedule that would put one there is
    refused, with its date, and is never trimmed to fit.
@@ -30,7 +23,9 @@
     that's refused without `ROUND` is refused with it, in the same words.
 14. An answer of four characters or fewer never picks an aerodrome, unless it's that aerodrome's
     whole code, or its number in the list.
-15. What a refusal says is true, including the date that it names.
+15. What a refusal says is true, including the date that it names. But a sunrise is only looked for
+    before local noon, and a sunset after it, so at a pole "the sun stays down" or "stays up" may be
+    true of only that half of the day.
 
 ## Other rules
 - A window's day is the UTC date on which it starts, even where the local day differs. A day off is
@@ -85,8 +80,6 @@
 - Where sunrise or sunset drifts across midnight UTC, a date can have two windows or none. A
   validity in which no window starts is refused. The refusal blames the days asked for unless the
   same hours, daily, would get "No window starts on" too.
-- A sunrise is only looked for before local noon, and a sunset after it. At a pole, the year's one
-  sunrise can come at any hour, so its day may be refused as having none.
 - A missing sunrise or sunset is named by the UTC date on which it would be. If the sun does rise,
   or set, at any minute of that date, the refusal names "the local day" that lacks it instead.
 - An excepted date that the validity doesn't touch is refused before any other fault, and the first

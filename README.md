@@ -69,6 +69,10 @@ sea-level horizon, with standard refraction, so they can differ from a state's p
 **A local day goes by longitude,** and not by time zones or the date line. So it's a day behind the
 calendar in places such as Samoa.
 
+**A sunrise is only looked for before local noon, and a sunset after it.** At a pole, the year's one
+sunrise or sunset can come at any hour, so its day may be refused as having none. "The sun stays
+down" or "stays up" is then true of only that half of the day.
+
 ## The catalog
 src/aerodromes.csv is built in. It's a sample, whose positions are approximate and weren't checked
 against any AIP. For real notices, pass your own with `--catalog FILE`, in the same form: a CSV file
