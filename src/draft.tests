@@ -326,6 +326,15 @@ test "a start that rounding moves to a day off for its part is refused" {
     .starts_with("The window of 2027-03-24, 2359-1211, would start on a day off")
 }
 
+test "a window that both closes up and moves to a day off is said to close up" {
+  expect outcome(aerodrome("VGHS"), "2703261300", "2703271300", "FRI SR-SR+10 ROUND 15")
+    == "The window of 2027-03-26, 2357-0007, wouldn't end after it starts once it's rounded: it "
+      + "would run from 2027-03-27 0000 to 2027-03-27 0000."
+  expect outcome(aerodrome("VGHS"), "2703261300", "2703271300", "FRI SR-SR+20 ROUND 15")
+    == "The window of 2027-03-26, 2357-0017, would start on a day off once it's rounded, at "
+      + "2027-03-27 0000."
+}
+
 const monday_moved_in = "The window of 2027-03-28, 2355-1212, starts on a day off, but would start "
   + "on a working day once it's rounded, at 2027-03-29 0000."
 
@@ -339,6 +348,14 @@ test "a start that rounding moves from a day off is refused, if its window is in
     == monday_moved_in
   expect outcome(dhaka, "2703240000", "2703261300", "THU FRI SR-SS ROUND 15")
     .starts_with("The window of 2027-03-24, 2359-1211, starts on a day off, but")
+}
+
+test "a start that rounding moves from a day off is refused even on the night before the validity" {
+  line = "MON-FRI SS+365-SR"
+  expect outcome(aerodrome("EGLL"), "2703080000", "2703101200", line) == "8 2358-0631, 10 0000-0628"
+  expect outcome(aerodrome("EGLL"), "2703080000", "2703101200", "{line} ROUND 5")
+    == "The window of 2027-03-07, 2357-0633, starts on a day off, but would start on a working day "
+      + "once it's rounded, at 2027-03-08 0000."
 }
 
 test "a start that stays on its day off isn't refused" {

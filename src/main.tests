@@ -11,6 +11,7 @@ fn with_tool(scene: fn()) {
     files: [
       ("strips.csv", "code,name,latitude,longitude\nXX01,Equator Strip,0,0\n"),
       ("numbered.csv", "code,name,latitude,longitude\nA,Farm,0,0\nB,Farm,1,1\n02,Glacier,60,9\n"),
+      ("pole.csv", "longitude,latitude,name,code\n170,-90,South Pole,NZSP\n"),
       ("bad.csv", "code,name,latitude,longitude\nXX01,Nowhere,91,0\n"),
     ],
     scene,
@@ -226,6 +227,40 @@ test "only the schedule that got a yes is printed" with scenarios {
   })
 }
 
+test "back and no both return from the table to the schedule" with scenarios {
+  with_tool(() => {
+    result = answer("EGLL; 2703010000; 2703012359; 0800-0900; back; 1000-1100; n; 1200-1300; y")
+    expect result.stderr.count("Start (UTC)") == 3 and result.stdout == "MAR 01 1200-1300\n"
+    expect result.stderr.contains("(yes/no): {each("back", "n")}\nDaily schedule: ")
+  })
+}
+
+test "back is only a search at the first question, and nine matches are listed" with scenarios {
+  with_tool(() => {
+    lines = answer("back; e; 10; 9").stderr.lines().map(line => "{line}")
+    complaint = "No aerodrome in the catalog matches that."
+    expect lines[1..4].join("; ") == "Aerodrome: back; {complaint}; Aerodrome: e"
+    expect lines[4..13].map(line => line[..5]).join("")
+      == "  1    2    3    4    5    6    7    8    9  "
+    expect lines[13..16].join("; ")
+      == "Number, or another search: 10; {complaint}; Number, or another search: 9"
+    expect lines[16].starts_with("{lines[12][5..]} (")
+  })
+}
+
+test "piped answers may have carriage returns, and no line end after the last" with scenarios {
+  with_tool(() => {
+    result = run_command("", input: "egll\r\n2703010000\r\n2703012359\r\nSR-SS\r\nyes")
+    expect result.exit_code == 0 and result.stdout == "MAR 01 0648-1741\n"
+  })
+}
+
+test "--help succeeds, and an unknown option doesn't" with scenarios {
+  with_tool(() => {
+    expect run_command("--help").exit_code == 0 and run_command("--nope").exit_code == 2
+  })
+}
+
 test "a bad answer is explained and asked for again" with scenarios {
   with_tool(() => {
     place = "; qqq; london; 0; 5; 3"
@@ -242,6 +277,24 @@ test "the advice to write next is for the window at fault" with scenarios {
     asked = "EGLL; 2701100000; 2701102359"
     expect answer("{asked}; 0500-0600 SR-0800").stderr.contains("write \"next\" before the end.")
     expect answer("{asked}; SR-1200 1300-1300").stderr.contains("Change the schedule, or type")
+  })
+}
+
+test "there's no advice to write next between sunrise and sunset" with scenarios {
+  with_tool(() => {
+    expect answer("EGLL; 2712200000; 2712202359; SR+300 to next SS-300").stderr.contains(
+      "Refused. The window of 2027-12-20 wouldn't end after it starts: it would run from "
+        + "2027-12-20 1305 to 2027-12-20 1054.\nChange the schedule, or type"
+    )
+  })
+}
+
+// The sun rises about two hours after that day's noon.
+test "at a pole, a sunrise after noon isn't looked for" with scenarios {
+  with_tool(() => {
+    shown = answer("NZSP; 2709210000; 2709212359; SR-SR+30", "--catalog pole.csv").stderr
+    expect shown.contains("\nNZSP South Pole (90.00S 170.00E)\n")
+    expect shown.contains("There's no sunrise for the local day of 2027-09-21: the sun stays down.")
   })
 }
 
@@ -306,12 +359,12 @@ fn press(app: HostProcess, keys: Str, expected: Str) {
   expect becomes_true(1s, () => screen(app).text().contains(expected))
 }
 
-fn at_schedule_prompt() -> HostProcess {
+fn at_schedule_prompt(date: Str = "270110") -> HostProcess {
   app = start_command("", has_terminal: true)
   press(app, "", "Aerodrome:")
   press(app, "heathrow\r", "Valid from:")
-  press(app, "2701100000\r", "Valid until:")
-  press(app, "2701102359\r", "Daily schedule:")
+  press(app, "{date}0000\r", "Valid until:")
+  press(app, "{date}2359\r", "Daily schedule:")
   app
 }
 
@@ -358,6 +411,22 @@ test "an unfinished ROUND isn't marked, but can't be read once it's entered" wit
     press(app, "\r", "Expected a step of 5, 10, 15 or 30 minutes")
     press(app, "7", "Daily schedule: {line}7")
     expect underlined(app) == if line.ends_with("1") { "17" } else { "7" }
+  })
+}
+
+test "Up brings back the last schedule, in green, and not the answer to the table" with scenarios {
+  with_tool(() => {
+    app = at_schedule_prompt("270301")
+    press(app, "SR-SS\r", "Print this schedule?")
+    press(app, "no\r", "(yes/no): no\nDaily schedule:")
+    press(app, "\u{1b}[A", "(yes/no): no\nDaily schedule: SR-SS")
+    row = screen(app)
+      .runs()
+      .last_where(runs => runs.any(run => run.text.contains("Daily schedule")))
+    expect row is some(runs) and runs.any(run => run.text == "SR-SS" and run.style.color is :green)
+    press(app, " ROUND 15\r", "a multiple of 15 minutes")
+    press(app, "y\r", "MAR 01 0700-1730")
+    expect app.wait_for_exit(1s) == 0
   })
 }
 
