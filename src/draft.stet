@@ -3,6 +3,7 @@ part proofs/draft
 
 import time
 import ./reading
+import ./refusal { Refusal }
 import ./schedule { Hours, RoundStep, Schedule, Shift }
 import ./sun { Position }
 import ./utc { Day, Minute, MonthDay }
@@ -25,17 +26,6 @@ pub type Draft {
   claim every j in 0..@windows.size {
     every i in 0..j { @windows[i].end <= @windows[j].start }
   }
-
-pub type Refusal =
-  | stray_date(MonthDay)
-  | outside(Window)
-  | bad_window(hours: Hours, problem: window.Problem)
-  | overlap(earlier: Window, later: Window)
-  | no_windows
-  | only_days_off
-  | closed_up(exact: Window, start: Minute, end: Minute)
-  | moved_to_day_off(exact: Window, start: Minute)
-  | moved_from_day_off(exact: Window, start: Minute)
 
 // A day is due a window if that would start on a UTC date that the validity touches. Far enough
 // east, a day's sun rises on the UTC date before. So one of the validity's own days is also due if
@@ -900,49 +890,4 @@ fn windows_of(position: Position, validity: Validity, slots: [Slot]) -> List<Win
   }
 
   windows
-}
-
-pub fn Refusal.message(self, position: Position, validity: Validity) -> Text {
-  match self {
-    :stray_date(date) =>
-      "{utc.months[date.month - 1]} {date.day.zero_pad(2)} isn't in the validity."
-    :outside(found) => {
-      limit = if found.start < validity.start {
-        "starts before the validity does, at {utc.format(validity.start)}"
-      } else {
-        "ends after the validity does, at {utc.format(validity.end)}"
-      }
-
-      "The window of {utc.date(found.day())}, {found.clock_range()}, {limit}."
-    }
-    :bad_window(_, :no_event(local_day, date, event, why)) => {
-      when = if sun.happens_on(position, event, date) {
-        "for the local day of {utc.date(local_day)}"
-      } else {
-        "on {utc.date(date)}"
-      }
-
-      "There's no {event.name} {when}: {why.description}."
-    }
-    :bad_window(_, :not_after_start(start, end)) =>
-      "The window of {utc.date(utc.day_of(start))} wouldn't end after it starts: it would run from "
-        + "{utc.format(start)} to {utc.format(end)}."
-    :bad_window(_, :too_long(start, end)) =>
-      "The window of {utc.date(utc.day_of(start))} would last 24 hours or more: it would run from "
-        + "{utc.format(start)} to {utc.format(end)}."
-    :overlap(earlier, later) =>
-      "The window of {utc.date(earlier.day())}, {earlier.clock_range()}, and that of "
-        + "{utc.date(later.day())}, {later.clock_range()}, overlap."
-    :no_windows => "No window starts on {utc.date(validity.first_day())}, the validity's only date."
-    :only_days_off => "No window falls on the days asked for."
-    :closed_up(exact, start, end) =>
-      "The window of {utc.date(exact.day())}, {exact.clock_range()}, wouldn't end after it starts "
-        + "once it's rounded: it would run from {utc.format(start)} to {utc.format(end)}."
-    :moved_to_day_off(exact, start) =>
-      "The window of {utc.date(exact.day())}, {exact.clock_range()}, would start on a day off once "
-        + "it's rounded, at {utc.format(start)}."
-    :moved_from_day_off(exact, start) =>
-      "The window of {utc.date(exact.day())}, {exact.clock_range()}, starts on a day off, but "
-        + "would start on a working day once it's rounded, at {utc.format(start)}."
-  }
 }

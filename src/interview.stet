@@ -5,7 +5,7 @@ import ./ask { Asker, Complaint, Span, say }
 import ./catalog { Aerodrome, Catalog }
 import ./draft { Draft }
 import ./report
-import ./schedule { Hours, Schedule }
+import ./schedule { Schedule }
 import ./utc
 import ./validity { NoticeTime, Validity }
 
@@ -174,7 +174,7 @@ fn ask_until_approved(edit asker: Asker, place: Aerodrome, period: Validity) -> 
   loop {
     daily = try ask_schedule(edit asker)
     drafted = draft.plan(place.position(), period, daily) catch refusal {
-      say("Refused. {refusal.message(place.position(), period)}\n{advice(refusal)}")
+      say("Refused. {refusal.message(place.position(), period)}\n{refusal.advice()}")
       continue
     }
 
@@ -212,16 +212,6 @@ fn review(edit asker: Asker, place: Aerodrome, drafted: Draft) -> Bool {
   }
 
   is_approved(edit asker)
-}
-
-fn is_mixed(hours: Hours) -> Bool { (hours.start is :clock(_)) != (hours.end is :clock(_)) }
-
-fn advice(refusal: draft.Refusal) -> Str {
-  if refusal is :bad_window(hours, :not_after_start(_, _)) and is_mixed(hours) {
-    "If every window is meant to run on to the next such time, write \"next\" before the end."
-  } else {
-    "Change the schedule, or type \"back\" to change the validity."
-  }
 }
 
 fn is_approved(edit asker: Asker) -> Bool {
