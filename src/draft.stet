@@ -1,12 +1,11 @@
 // A schedule's windows over a whole validity, or the reason why it's refused.
 part proofs/draft
 
-import time
-import ./reading
+import ./days_off { is_day_off, is_touched, is_worked, touches }
 import ./refusal { Refusal }
 import ./schedule { Hours, RoundStep, Schedule, Shift }
 import ./sun { Position }
-import ./utc { Day, Minute, MonthDay }
+import ./utc { Day, Minute }
 import ./validity { Validity }
 import ./window { Window }
 
@@ -49,21 +48,6 @@ spec fn is_early(position: Position, validity: Validity, hours: Hours, day: Day)
     and window.nominal_start(position, hours, day) < from <= day * 1440
     and window.nominal_end(position, hours, day) returns _
     and window.nominal_end(position, hours, day) > validity.start
-}
-
-spec fn falls_on(date: MonthDay, day: Int) -> Bool {
-  time.date_of_epoch_day(day).month == date.month and time.date_of_epoch_day(day).day == date.day
-}
-
-spec fn is_touched(validity: Validity, date: MonthDay) -> Bool {
-  any day in validity.start.floor_div(1440)..validity.end.ceil_div(1440) { falls_on(date, day) }
-}
-
-// A window of the shift that starts at this minute isn't on a day off.
-spec fn is_worked(schedule: Schedule, shift: Shift, start: Int) -> Bool {
-  day = start.floor_div(1440)
-  (any weekday in shift.weekdays { reading.weekday_in(weekday.word) == reading.weekday_on(day) })
-    and every date in schedule.excepted { not falls_on(date, day) }
 }
 
 spec fn is_same_date(a: Int, b: Int) -> Bool { a.floor_div(1440) == b.floor_div(1440) }
@@ -626,22 +610,6 @@ fn plan_exact(position: Position, validity: Validity, schedule: Schedule) -> Exa
   check_early_days(position, validity, slots)
   proof nothing_is_lost(position, validity, schedule, slots, exact.windows)
   exact
-}
-
-fn touches(validity: Validity, date: MonthDay) -> Bool {
-  claim result == is_touched(validity, date)
-
-  for day in validity.first_day()..=validity.last_day() {
-    if utc.month_day(day) == date { return true }
-  }
-
-  false
-}
-
-fn is_day_off(schedule: Schedule, shift: Shift, date: Day) -> Bool {
-  claim result == not is_worked(schedule, shift, date * 1440)
-
-  not shift.weekdays.has(utc.weekday(date)) or schedule.excepted.has(utc.month_day(date))
 }
 
 fn without_days_off(

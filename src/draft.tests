@@ -1,7 +1,8 @@
 import random
+import time
 import ./catalog
 import ./samples { Few, NoticeDay, between, dhaka, london, sydney, tromso }
-import ./utc { ClockTime, Weekday }
+import ./utc { ClockTime, MonthDay, Weekday }
 import ./validity { NoticeTime }
 
 // Returns each window as its day of the month and its times, or else the refusal.
