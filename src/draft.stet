@@ -1,9 +1,10 @@
 // A schedule's windows over a whole validity, or the reason why it's refused.
-part slots, proofs/draft
+part proofs/draft
 
-import ./days_off { is_day_off, is_touched, is_worked, touches }
+import ./days_off { is_day_off, is_worked }
+import ./exact_plan { ExactPlan, plan_exact }
 import ./refusal { Refusal }
-import ./schedule { Hours, RoundStep, Schedule, Shift }
+import ./schedule { RoundStep, Schedule, Shift }
 import ./sun { Position }
 import ./utc { Day, Minute }
 import ./validity { Validity }
@@ -25,107 +26,6 @@ pub type Draft {
   claim every j in 0..@windows.size {
     every i in 0..j { @windows[i].end <= @windows[j].start }
   }
-
-spec fn is_same_date(a: Int, b: Int) -> Bool { a.floor_div(1440) == b.floor_div(1440) }
-
-// The window is the one that the shift at this place in the schedule asks for, on a day that's due
-// and isn't off.
-spec fn is_asked_for(
-  position: Position,
-  validity: Validity,
-  schedule: Schedule,
-  shift: Size,
-  asked: Window,
-) -> Bool {
-  shift < schedule.shifts.size
-    and is_worked(schedule, schedule.shifts[shift], asked.start)
-    and any day: Day {
-      hours = schedule.shifts[shift].hours
-      is_due(position, validity, hours, day)
-        and asked.is_for(hours, position, day)
-        and window.on_day(position, hours, day) returns found
-        and found == asked
-    }
-}
-
-// Of all the days there are, each that's due and isn't off has its window. The only ones that may
-// be left out are wholly outside the validity, on a date that another window uses.
-spec fn has_due_days(
-  position: Position,
-  validity: Validity,
-  schedule: Schedule,
-  shift: Shift,
-  windows: [Window],
-) -> Bool {
-  every day: Day {
-    if is_due(position, validity, shift.hours, day)
-        and window.nominal_start(position, shift.hours, day) returns start
-        and is_worked(schedule, shift, start) {
-      (any each in windows {
-        each.start == start and each.is_for(shift.hours, position, day)
-      })
-        or (start >= validity.end and any each in windows { is_same_date(each.end, start) })
-        or (window.on_day(position, shift.hours, day) returns early
-          and early.end <= validity.start
-          and any each in windows { is_same_date(each.start, start) })
-    }
-  }
-}
-
-// Whatever the rule on first and last dates, a start that comes on a working day while the notice
-// is valid is never passed over.
-spec fn has_clock_starts(
-  validity: Validity,
-  schedule: Schedule,
-  shift: Shift,
-  windows: [Window],
-) -> Bool {
-  every minute in validity.start..validity.end {
-    if shift.hours.start is :clock(clock)
-        and minute.floor_mod(1440) == clock
-        and is_worked(schedule, shift, minute) {
-      any each in windows { each.start == minute }
-    }
-  }
-}
-
-// Nor is a start by the sun, even if its sunrise or sunset is missing.
-spec fn has_sun_starts(
-  position: Position,
-  validity: Validity,
-  schedule: Schedule,
-  shift: Shift,
-  windows: [Window],
-) -> Bool {
-  every day: Day {
-    if shift.hours.start is :sun(event, offset)
-        and sun.occurrence(position, event, day) returns found
-        and validity.start <= found.minute + offset < validity.end
-        and is_worked(schedule, shift, found.minute + offset) {
-      found.missing is none and any each in windows { each.start == found.minute + offset }
-    }
-  }
-}
-
-// None of the validity's own days loses a window that would reach into the validity, whether or not
-// that window can be made, unless it would start on a day off.
-spec fn has_own_days(
-  position: Position,
-  validity: Validity,
-  schedule: Schedule,
-  shift: Shift,
-  windows: [Window],
-) -> Bool {
-  every day in validity.start.floor_div(1440)..validity.end.ceil_div(1440) {
-    if window.nominal_start(position, shift.hours, day) returns start
-        and window.nominal_end(position, shift.hours, day) returns end
-        and start < validity.end
-        and end > validity.start
-        and is_worked(schedule, shift, start) {
-      any each in windows { each.start == start and each.end == end }
-    }
-  }
-}
 
 // ROUND moves a start by the sun later, to where the UTC clock shows a multiple of the step.
 spec fn rounded_start(shift: Shift, exact: Window, step: RoundStep) -> Int {
@@ -242,9 +142,9 @@ pub fn plan(position: Position, validity: Validity, schedule: Schedule) -> Draft
   claim if plan_exact(position, validity, without_round(schedule)) returns exact {
     match schedule.step {
       none => succeeds and result.windows == exact.windows
-      some(step) => (if succeeds { exact.is_rounded_to(result.windows, schedule, step) })
+      some(step) => (if succeeds { is_rounded_to(exact, result.windows, schedule, step) })
         and (if fails refusal {
-          exact.has_rounding_fault(schedule, step, refusal)
+          has_rounding_fault(exact, schedule, step, refusal)
             or is_day_off_fault(position, validity, schedule, step, refusal)
         })
     }
@@ -276,58 +176,51 @@ pub fn plan(position: Position, validity: Validity, schedule: Schedule) -> Draft
 
   // A part is said to be empty exactly when none of the windows is from it.
   claim if succeeds and plan_exact(position, validity, without_round(schedule)) returns exact {
-    exact.lacks_just(result.empty_parts, schedule)
+    lacks_just(exact, result.empty_parts, schedule)
   }
 
   exact = plan_exact(position, validity, Schedule { ..schedule, step: none })
-  empty_parts = exact.empty_parts(schedule)
+  empty_parts = empty_parts_of(exact, schedule)
   step = schedule.step else return Draft { validity, windows: exact.windows, empty_parts }
   moved_in = first_moved_in(position, validity, schedule, step)
   Draft { validity, windows: rounded_windows(schedule, exact, moved_in, step), empty_parts, step }
 }
 
-// The windows before ROUND moves them, and the place in the schedule of each one's shift.
-data ExactPlan { windows: List<Window>, shifts: List<Size> }
-
-spec fn ExactPlan.has_shifts_in(self, schedule: Schedule) -> Bool {
-  @shifts.size == @windows.size and every shift in @shifts { shift < schedule.shifts.size }
-}
-
-spec fn ExactPlan.is_rounded_to(
-  self,
+spec fn is_rounded_to(
+  exact: ExactPlan,
   shown: [Window],
   schedule: Schedule,
   step: RoundStep,
 ) -> Bool {
-  @has_shifts_in(schedule) and shown.size == @windows.size and every at, each in shown {
-    is_rounded(schedule, schedule.shifts[@shifts[at]], @windows[at], step, each)
+  exact.has_shifts_in(schedule) and shown.size == exact.windows.size and every at, each in shown {
+    is_rounded(schedule, schedule.shifts[exact.shifts[at]], exact.windows[at], step, each)
   }
 }
 
-spec fn ExactPlan.has_rounding_fault(
-  self,
+spec fn has_rounding_fault(
+  exact: ExactPlan,
   schedule: Schedule,
   step: RoundStep,
   refusal: Refusal,
 ) -> Bool {
-  @has_shifts_in(schedule) and any at, each in @windows {
-    is_rounding_fault(schedule, schedule.shifts[@shifts[at]], each, step, refusal)
+  exact.has_shifts_in(schedule) and any at, each in exact.windows {
+    is_rounding_fault(schedule, schedule.shifts[exact.shifts[at]], each, step, refusal)
   }
 }
 
-spec fn ExactPlan.lacks_just(self, parts: [Int], schedule: Schedule) -> Bool {
-  @has_shifts_in(schedule) and every part: Int {
+spec fn lacks_just(exact: ExactPlan, parts: [Int], schedule: Schedule) -> Bool {
+  exact.has_shifts_in(schedule) and every part: Int {
     parts.has(part)
       == ((any shift in schedule.shifts { shift.part == part })
-        and every at in @shifts { schedule.shifts[at].part != part })
+        and every at in exact.shifts { schedule.shifts[at].part != part })
   }
 }
 
-fn ExactPlan.empty_parts(self, schedule: Schedule) -> List<Int> {
-  proved require @has_shifts_in(schedule)
-  claim @lacks_just(result, schedule)
+fn empty_parts_of(exact: ExactPlan, schedule: Schedule) -> List<Int> {
+  proved require exact.has_shifts_in(schedule)
+  claim lacks_just(exact, result, schedule)
 
-  used = Set.of(@shifts.map(at => schedule.shifts[at].part))
+  used = Set.of(exact.shifts.map(at => schedule.shifts[at].part))
   Set.of(schedule.shifts.map(shift => shift.part)).filter(part => not used.has(part)).keys()
 }
 
@@ -340,11 +233,11 @@ fn rounded_windows(
 ) -> List<Window> {
   proved require exact.has_shifts_in(schedule)
   claim if succeeds {
-    moved_in is none and exact.is_rounded_to(result, schedule, step)
+    moved_in is none and is_rounded_to(exact, result, schedule, step)
   }
 
   claim if fails refusal {
-    exact.has_rounding_fault(schedule, step, refusal)
+    has_rounding_fault(exact, schedule, step, refusal)
       or (moved_in is some(first) and refusal == :moved_from_day_off(first.exact, first.start))
   }
 
@@ -477,194 +370,4 @@ fn moved_to(
   exact = window.on_day(position, shift.hours, day) catch _ { return none }
   (start, end) = rounded_times(shift, exact, step)
   if max(start, validity.start) < min(end, validity.end) { exact } else { none }
-}
-
-// Returns the windows in order, or fails for the earliest one that can't be allowed. An early day
-// whose window can't be made is the last fault to be named, as its date may be before the validity.
-fn plan_exact(position: Position, validity: Validity, schedule: Schedule) -> ExactPlan {
-  claim if succeeds {
-    not result.windows.is_empty() and is_fit(validity, result.windows)
-  }
-
-  // Each window is the one that its shift asks for on some day, so none is trimmed to fit, and none
-  // starts on a day off.
-  claim if succeeds {
-    result.has_shifts_in(schedule) and every at, each in result.windows {
-      is_asked_for(position, validity, schedule, result.shifts[at], each)
-    }
-  }
-
-  // Days off take away no other window, and nor does anything else.
-  claim if succeeds {
-    every shift in schedule.shifts {
-      has_due_days(position, validity, schedule, shift, result.windows)
-        and has_clock_starts(validity, schedule, shift, result.windows)
-        and has_sun_starts(position, validity, schedule, shift, result.windows)
-        and has_own_days(position, validity, schedule, shift, result.windows)
-    }
-  }
-
-  // An excepted date that the validity doesn't touch is refused before any other fault, and the one
-  // that's named is the first.
-  claim (fails Refusal.stray_date(_))
-    == any date in schedule.excepted { not is_touched(validity, date) }
-
-  claim if fails Refusal.stray_date(stray) {
-    not is_touched(validity, stray) and any at, date in schedule.excepted {
-      date == stray and every i in 0..at { is_touched(validity, schedule.excepted[i]) }
-    }
-  }
-
-  // Any other refusal is true of a day that's due, or early, and isn't off.
-  claim if fails Refusal.outside(each) {
-    (any shift: Size { is_asked_for(position, validity, schedule, shift, each) })
-      and (each.start < validity.start or each.end > validity.end)
-  }
-
-  claim if fails Refusal.bad_window(hours, problem) {
-    any shift in schedule.shifts {
-      shift.hours == hours and any day: Day {
-        problem.is_real(hours, position, day)
-          and (is_due(position, validity, hours, day) or is_early(position, validity, hours, day))
-          and is_worked(schedule, shift, window.nominal_start(position, hours, day))
-      }
-    }
-  }
-
-  // Two that start together are from different shifts, so no window is said to overlap itself
-  // unless it was typed twice.
-  claim if fails Refusal.overlap(earlier, later) {
-    earlier.start <= later.start < earlier.end and any first: Size {
-      is_asked_for(position, validity, schedule, first, earlier) and any second: Size {
-        is_asked_for(position, validity, schedule, second, later)
-          and (earlier.start < later.start or first < second)
-      }
-    }
-  }
-
-  claim if fails Refusal.no_windows {
-    every shift in schedule.shifts {
-      every day: Day { not is_due(position, validity, shift.hours, day) }
-    }
-  }
-
-  claim if fails Refusal.only_days_off {
-    every shift in schedule.shifts {
-      every day: Day {
-        not (is_due(position, validity, shift.hours, day)
-          and is_worked(schedule, shift, window.nominal_start(position, shift.hours, day)))
-      }
-    }
-  }
-
-  // The days are only blamed if some day would be due a window without them.
-  claim if fails Refusal.only_days_off {
-    any shift in schedule.shifts {
-      any day: Day { is_due(position, validity, shift.hours, day) }
-    }
-  }
-
-  // The faults that rounding causes never come from here.
-  claim if fails refusal {
-    refusal is not (:closed_up(_, _, _) | :moved_to_day_off(_, _) | :moved_from_day_off(_, _))
-  }
-
-  if schedule.excepted.first_where(date => not touches(validity, date)) is some(stray) {
-    fail Refusal.stray_date(stray)
-  }
-
-  daily = slots_of(position, validity, schedule)
-  slots = without_days_off(position, validity, schedule, daily)
-  proof slots_ask_for_their_windows(position, validity, schedule, slots)
-  exact = scheduled_windows(position, validity, schedule, slots)
-  if exact.windows.is_empty() {
-    proof nothing_is_due(position, validity, schedule, slots)
-    is_any_due = daily.any(slot => not slot.is_lost(position, validity))
-    fail if is_any_due { Refusal.only_days_off } else { Refusal.no_windows }
-  }
-
-  check_early_days(position, validity, slots)
-  proof nothing_is_lost(position, validity, schedule, slots, exact.windows)
-  exact
-}
-
-// Returns the windows of the slots that are due, less those that may be left out.
-fn scheduled_windows(
-  position: Position,
-  validity: Validity,
-  schedule: Schedule,
-  slots: [Slot],
-) -> ExactPlan {
-  proved require is_in_order(slots)
-  proved require every slot in slots { is_timely(position, validity, slot) }
-  claim if fails refusal { is_fault_of(position, validity, slots, refusal) }
-  claim if succeeds { is_fit(validity, result.windows) }
-  claim if succeeds {
-    result.shifts.size == result.windows.size and every at, each in result.windows {
-      any slot in slots {
-        slot.shift == result.shifts[at] and makes(position, slot, each)
-      }
-    }
-  }
-
-  claim if succeeds {
-    every slot in slots {
-      if is_due(position, validity, slot.hours, slot.day) {
-        is_settled(position, validity, slot, result.windows)
-      }
-    }
-  }
-
-  due = slots.filter(slot => not slot.is_lost(position, validity))
-  prove every slot in slots {
-    if is_due(position, validity, slot.hours, slot.day) { due.has(slot) }
-  }
-
-  prove every slot in due { slots.has(slot) }
-  kept = without_past(position, validity, schedule, due)
-  windows = windows_of(position, validity, kept)
-  ExactPlan { windows, shifts: kept[..windows.size].map(slot => slot.shift) }
-}
-
-// Makes the slots' windows, or fails for the first that can't be allowed. Those that start once the
-// validity has ended are left out, if the last that's kept uses their date.
-fn windows_of(position: Position, validity: Validity, slots: [Slot]) -> List<Window> {
-  proved require is_in_order(slots)
-  proved require every slot in slots { is_timely(position, validity, slot) }
-  claim if fails refusal { is_fault_of(position, validity, slots, refusal) }
-  claim if succeeds { is_fit(validity, result) }
-  claim if succeeds {
-    result.size <= slots.size and every at, each in result { makes(position, slots[at], each) }
-  }
-
-  claim if succeeds {
-    every slot in slots {
-      (any each in result { makes(position, slot, each) })
-        or (slot.start >= validity.end
-          and any each in result { is_same_date(each.end, slot.start) })
-    }
-  }
-
-  var windows = List<Window>()
-  for at, slot in slots {
-    // Each slot so far has its window, so only the last of them can overlap this one.
-    invariant windows.size == at and is_fit(validity, windows)
-    invariant every i, each in windows { makes(position, slots[i], each) }
-
-    if slot.start >= validity.end
-        and windows.last() is some(previous)
-        and utc.day_of(previous.end) == validity.last_day() {
-      break
-    }
-
-    found = slot.window(position)
-    if found.start < validity.start or found.end > validity.end { fail Refusal.outside(found) }
-    if windows.last() is some(previous) and found.start < previous.end {
-      fail Refusal.overlap(previous, found)
-    }
-
-    windows.push(found)
-  }
-
-  windows
 }

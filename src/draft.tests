@@ -2,6 +2,7 @@ import random
 import time
 import ./catalog
 import ./samples { Few, NoticeDay, between, dhaka, london, sydney, tromso }
+import ./schedule { Hours }
 import ./utc { ClockTime, MonthDay, Weekday }
 import ./validity { NoticeTime }
 

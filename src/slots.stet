@@ -1,5 +1,5 @@
 // Which days of a schedule get a window, and which are left out on the first and last dates.
-part of draft
+part of exact_plan
 
 // One shift on one day, with the minute when its window would start. `shift` is the shift's place
 // in the schedule.

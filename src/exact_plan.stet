@@ -1,0 +1,308 @@
+// Settles which windows a schedule has, from their exact times. ROUND plays no part here.
+part slots, proofs/exact_plan
+
+import ./days_off { is_day_off, is_touched, is_worked, touches }
+import ./refusal { Refusal }
+import ./schedule { Hours, Schedule, Shift }
+import ./sun { Position }
+import ./utc { Day, Minute }
+import ./validity { Validity }
+import ./window { Window }
+
+// The windows before ROUND moves them, and the place in the schedule of each one's shift.
+pub data ExactPlan { windows: List<Window>, shifts: List<Size> }
+
+pub spec fn ExactPlan.has_shifts_in(self, schedule: Schedule) -> Bool {
+  @shifts.size == @windows.size and every shift in @shifts { shift < schedule.shifts.size }
+}
+
+// Returns the windows in order, or fails for the earliest one that can't be allowed. An early day
+// whose window can't be made is the last fault to be named, as its date may be before the validity.
+pub fn plan_exact(position: Position, validity: Validity, schedule: Schedule) -> ExactPlan {
+  claim if succeeds {
+    not result.windows.is_empty() and is_fit(validity, result.windows)
+  }
+
+  // Each window is the one that its shift asks for on some day, so none is trimmed to fit, and none
+  // starts on a day off.
+  claim if succeeds {
+    result.has_shifts_in(schedule) and every at, each in result.windows {
+      is_asked_for(position, validity, schedule, result.shifts[at], each)
+    }
+  }
+
+  // Days off take away no other window, and nor does anything else.
+  claim if succeeds {
+    every shift in schedule.shifts {
+      has_due_days(position, validity, schedule, shift, result.windows)
+        and has_clock_starts(validity, schedule, shift, result.windows)
+        and has_sun_starts(position, validity, schedule, shift, result.windows)
+        and has_own_days(position, validity, schedule, shift, result.windows)
+    }
+  }
+
+  // An excepted date that the validity doesn't touch is refused before any other fault, and the one
+  // that's named is the first.
+  claim (fails Refusal.stray_date(_))
+    == any date in schedule.excepted { not is_touched(validity, date) }
+
+  claim if fails Refusal.stray_date(stray) {
+    not is_touched(validity, stray) and any at, date in schedule.excepted {
+      date == stray and every i in 0..at { is_touched(validity, schedule.excepted[i]) }
+    }
+  }
+
+  // Any other refusal is true of a day that's due, or early, and isn't off.
+  claim if fails Refusal.outside(each) {
+    (any shift: Size { is_asked_for(position, validity, schedule, shift, each) })
+      and (each.start < validity.start or each.end > validity.end)
+  }
+
+  claim if fails Refusal.bad_window(hours, problem) {
+    any shift in schedule.shifts {
+      shift.hours == hours and any day: Day {
+        problem.is_real(hours, position, day)
+          and (is_due(position, validity, hours, day) or is_early(position, validity, hours, day))
+          and is_worked(schedule, shift, window.nominal_start(position, hours, day))
+      }
+    }
+  }
+
+  // Two that start together are from different shifts, so no window is said to overlap itself
+  // unless it was typed twice.
+  claim if fails Refusal.overlap(earlier, later) {
+    earlier.start <= later.start < earlier.end and any first: Size {
+      is_asked_for(position, validity, schedule, first, earlier) and any second: Size {
+        is_asked_for(position, validity, schedule, second, later)
+          and (earlier.start < later.start or first < second)
+      }
+    }
+  }
+
+  claim if fails Refusal.no_windows {
+    every shift in schedule.shifts {
+      every day: Day { not is_due(position, validity, shift.hours, day) }
+    }
+  }
+
+  claim if fails Refusal.only_days_off {
+    every shift in schedule.shifts {
+      every day: Day {
+        not (is_due(position, validity, shift.hours, day)
+          and is_worked(schedule, shift, window.nominal_start(position, shift.hours, day)))
+      }
+    }
+  }
+
+  // The days are only blamed if some day would be due a window without them.
+  claim if fails Refusal.only_days_off {
+    any shift in schedule.shifts {
+      any day: Day { is_due(position, validity, shift.hours, day) }
+    }
+  }
+
+  // The faults that rounding causes never come from here.
+  claim if fails refusal {
+    refusal is not (:closed_up(_, _, _) | :moved_to_day_off(_, _) | :moved_from_day_off(_, _))
+  }
+
+  if schedule.excepted.first_where(date => not touches(validity, date)) is some(stray) {
+    fail Refusal.stray_date(stray)
+  }
+
+  daily = slots_of(position, validity, schedule)
+  slots = without_days_off(position, validity, schedule, daily)
+  proof slots_ask_for_their_windows(position, validity, schedule, slots)
+  exact = scheduled_windows(position, validity, schedule, slots)
+  if exact.windows.is_empty() {
+    proof nothing_is_due(position, validity, schedule, slots)
+    is_any_due = daily.any(slot => not slot.is_lost(position, validity))
+    fail if is_any_due { Refusal.only_days_off } else { Refusal.no_windows }
+  }
+
+  check_early_days(position, validity, slots)
+  proof nothing_is_lost(position, validity, schedule, slots, exact.windows)
+  exact
+}
+
+// Returns the windows of the slots that are due, less those that may be left out.
+fn scheduled_windows(
+  position: Position,
+  validity: Validity,
+  schedule: Schedule,
+  slots: [Slot],
+) -> ExactPlan {
+  proved require is_in_order(slots)
+  proved require every slot in slots { is_timely(position, validity, slot) }
+  claim if fails refusal { is_fault_of(position, validity, slots, refusal) }
+  claim if succeeds { is_fit(validity, result.windows) }
+  claim if succeeds {
+    result.shifts.size == result.windows.size and every at, each in result.windows {
+      any slot in slots {
+        slot.shift == result.shifts[at] and makes(position, slot, each)
+      }
+    }
+  }
+
+  claim if succeeds {
+    every slot in slots {
+      if is_due(position, validity, slot.hours, slot.day) {
+        is_settled(position, validity, slot, result.windows)
+      }
+    }
+  }
+
+  due = slots.filter(slot => not slot.is_lost(position, validity))
+  prove every slot in slots {
+    if is_due(position, validity, slot.hours, slot.day) { due.has(slot) }
+  }
+
+  prove every slot in due { slots.has(slot) }
+  kept = without_past(position, validity, schedule, due)
+  windows = windows_of(position, validity, kept)
+  ExactPlan { windows, shifts: kept[..windows.size].map(slot => slot.shift) }
+}
+
+// Makes the slots' windows, or fails for the first that can't be allowed. Those that start once the
+// validity has ended are left out, if the last that's kept uses their date.
+fn windows_of(position: Position, validity: Validity, slots: [Slot]) -> List<Window> {
+  proved require is_in_order(slots)
+  proved require every slot in slots { is_timely(position, validity, slot) }
+  claim if fails refusal { is_fault_of(position, validity, slots, refusal) }
+  claim if succeeds { is_fit(validity, result) }
+  claim if succeeds {
+    result.size <= slots.size and every at, each in result { makes(position, slots[at], each) }
+  }
+
+  claim if succeeds {
+    every slot in slots {
+      (any each in result { makes(position, slot, each) })
+        or (slot.start >= validity.end
+          and any each in result { is_same_date(each.end, slot.start) })
+    }
+  }
+
+  var windows = List<Window>()
+  for at, slot in slots {
+    // Each slot so far has its window, so only the last of them can overlap this one.
+    invariant windows.size == at and is_fit(validity, windows)
+    invariant every i, each in windows { makes(position, slots[i], each) }
+
+    if slot.start >= validity.end
+        and windows.last() is some(previous)
+        and utc.day_of(previous.end) == validity.last_day() {
+      break
+    }
+
+    found = slot.window(position)
+    if found.start < validity.start or found.end > validity.end { fail Refusal.outside(found) }
+    if windows.last() is some(previous) and found.start < previous.end {
+      fail Refusal.overlap(previous, found)
+    }
+
+    windows.push(found)
+  }
+
+  windows
+}
+
+// The window is the one that the shift at this place in the schedule asks for, on a day that's due
+// and isn't off.
+spec fn is_asked_for(
+  position: Position,
+  validity: Validity,
+  schedule: Schedule,
+  shift: Size,
+  asked: Window,
+) -> Bool {
+  shift < schedule.shifts.size
+    and is_worked(schedule, schedule.shifts[shift], asked.start)
+    and any day: Day {
+      hours = schedule.shifts[shift].hours
+      is_due(position, validity, hours, day)
+        and asked.is_for(hours, position, day)
+        and window.on_day(position, hours, day) returns found
+        and found == asked
+    }
+}
+
+// Of all the days there are, each that's due and isn't off has its window. The only ones that may
+// be left out are wholly outside the validity, on a date that another window uses.
+spec fn has_due_days(
+  position: Position,
+  validity: Validity,
+  schedule: Schedule,
+  shift: Shift,
+  windows: [Window],
+) -> Bool {
+  every day: Day {
+    if is_due(position, validity, shift.hours, day)
+        and window.nominal_start(position, shift.hours, day) returns start
+        and is_worked(schedule, shift, start) {
+      (any each in windows {
+        each.start == start and each.is_for(shift.hours, position, day)
+      })
+        or (start >= validity.end and any each in windows { is_same_date(each.end, start) })
+        or (window.on_day(position, shift.hours, day) returns early
+          and early.end <= validity.start
+          and any each in windows { is_same_date(each.start, start) })
+    }
+  }
+}
+
+// Whatever the rule on first and last dates, a start that comes on a working day while the notice
+// is valid is never passed over.
+spec fn has_clock_starts(
+  validity: Validity,
+  schedule: Schedule,
+  shift: Shift,
+  windows: [Window],
+) -> Bool {
+  every minute in validity.start..validity.end {
+    if shift.hours.start is :clock(clock)
+        and minute.floor_mod(1440) == clock
+        and is_worked(schedule, shift, minute) {
+      any each in windows { each.start == minute }
+    }
+  }
+}
+
+// Nor is a start by the sun, even if its sunrise or sunset is missing.
+spec fn has_sun_starts(
+  position: Position,
+  validity: Validity,
+  schedule: Schedule,
+  shift: Shift,
+  windows: [Window],
+) -> Bool {
+  every day: Day {
+    if shift.hours.start is :sun(event, offset)
+        and sun.occurrence(position, event, day) returns found
+        and validity.start <= found.minute + offset < validity.end
+        and is_worked(schedule, shift, found.minute + offset) {
+      found.missing is none and any each in windows { each.start == found.minute + offset }
+    }
+  }
+}
+
+// None of the validity's own days loses a window that would reach into the validity, whether or not
+// that window can be made, unless it would start on a day off.
+spec fn has_own_days(
+  position: Position,
+  validity: Validity,
+  schedule: Schedule,
+  shift: Shift,
+  windows: [Window],
+) -> Bool {
+  every day in validity.start.floor_div(1440)..validity.end.ceil_div(1440) {
+    if window.nominal_start(position, shift.hours, day) returns start
+        and window.nominal_end(position, shift.hours, day) returns end
+        and start < validity.end
+        and end > validity.start
+        and is_worked(schedule, shift, start) {
+      any each in windows { each.start == start and each.end == end }
+    }
+  }
+}
+
+spec fn is_same_date(a: Int, b: Int) -> Bool { a.floor_div(1440) == b.floor_div(1440) }
