@@ -2,8 +2,8 @@ import random
 import time
 import ./catalog
 import ./samples { Few, NoticeDay, between, dhaka, london, sydney, tromso }
-import ./schedule { Hours }
-import ./utc { ClockTime, MonthDay, Weekday }
+import ./schedule { Hours, Shift }
+import ./utc { ClockTime, Day, MonthDay, Weekday }
 import ./validity { NoticeTime }
 
 // Returns each window as its day of the month and its times, or else the refusal.

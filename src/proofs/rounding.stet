@@ -1,5 +1,5 @@
 // Why rounding finds each of its faults.
-part of draft
+part of rounding
 
 // Each step divides a day, so counting from 1970 finds the same multiples as the clock does.
 proof fn multiples_are_on_the_clock(minute: Int, step: RoundStep) {
