@@ -62,7 +62,7 @@ pub fn plan(position: Position, validity: Validity, schedule: Schedule) -> Draft
   // and each window has the clock times that were typed for it, and starts on a working day.
   claim if succeeds and plan_exact(position, validity, without_round(schedule)) returns exact {
     every at, each in result.windows {
-      shift = schedule.shifts[exact.shifts[at]]
+      shift = schedule.shifts[exact.shift_indexes[at]]
       (if shift.hours.start is :clock(clock) { each.start.floor_mod(1440) == clock })
         and (if shift.hours.end is :clock(clock) { each.end.floor_mod(1440) == clock })
         and is_worked(schedule, shift, each.start)

@@ -538,15 +538,15 @@ fn date_named(problem: window.Problem) -> Day {
 
 // A window that's asked for, by the shift at this place in the schedule. `end` is none if it can't
 // be made, and `named` is then the date that its refusal names.
-data Asked { shift: Size, start: Int, end: Int?, named: Day = 0 }
+data Asked { shift_index: Size, start: Int, end: Int?, named: Day = 0 }
 
-fn asked_on(position: Position, typed: Schedule, shift: Size, day: Day) -> Asked {
-  start = window.nominal_start(position, typed.shifts[shift].hours, day)
-  found = window.on_day(position, typed.shifts[shift].hours, day) catch problem {
-    return Asked { shift, start, end: none, named: date_named(problem) }
+fn asked_on(position: Position, typed: Schedule, shift_index: Size, day: Day) -> Asked {
+  start = window.nominal_start(position, typed.shifts[shift_index].hours, day)
+  found = window.on_day(position, typed.shifts[shift_index].hours, day) catch problem {
+    return Asked { shift_index, start, end: none, named: date_named(problem) }
   }
 
-  Asked { shift, start, end: found.end }
+  Asked { shift_index, start, end: found.end }
 }
 
 fn Asked.is_outside(self, period: Validity) -> Bool {
@@ -626,8 +626,8 @@ fn model(position: Position, period: Validity, typed: Schedule) -> Verdict {
 fn model_rounding(period: Validity, typed: Schedule, exact: [Asked]) -> Verdict {
   step: Int = typed.step else 1
   var moved = List<(Int, Int)>()
-  for asked in exact.sorted_by(each => (each.start, each.shift)) {
-    (opens, shift) = (asked.start, typed.shifts[asked.shift])
+  for asked in exact.sorted_by(each => (each.start, each.shift_index)) {
+    (opens, shift) = (asked.start, typed.shifts[asked.shift_index])
     var start = opens
     var end = asked.end else continue
     while shift.hours.start is not :clock(_) and start % 60 % step != 0 { start += 1 }

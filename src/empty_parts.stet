@@ -7,7 +7,7 @@ pub fn empty_parts_of(exact: ExactPlan, schedule: Schedule) -> List<Int> {
   proved require exact.has_shifts_in(schedule)
   claim lacks_just(exact, result, schedule)
 
-  used = Set.of(exact.shifts.map(at => schedule.shifts[at].part))
+  used = Set.of(exact.shift_indexes.map(index => schedule.shifts[index].part))
   Set.of(schedule.shifts.map(shift => shift.part)).filter(part => not used.has(part)).keys()
 }
 
@@ -15,6 +15,6 @@ pub spec fn lacks_just(exact: ExactPlan, parts: [Int], schedule: Schedule) -> Bo
   exact.has_shifts_in(schedule) and every part: Int {
     parts.has(part)
       == ((any shift in schedule.shifts { shift.part == part })
-        and every at in exact.shifts { schedule.shifts[at].part != part })
+        and every index in exact.shift_indexes { schedule.shifts[index].part != part })
   }
 }

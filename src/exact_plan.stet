@@ -10,10 +10,11 @@ import ./validity { Validity }
 import ./window { Window }
 
 // The windows before ROUND moves them, and the place in the schedule of each one's shift.
-pub data ExactPlan { windows: List<Window>, shifts: List<Size> }
+pub data ExactPlan { windows: List<Window>, shift_indexes: List<Size> }
 
 pub spec fn ExactPlan.has_shifts_in(self, schedule: Schedule) -> Bool {
-  @shifts.size == @windows.size and every shift in @shifts { shift < schedule.shifts.size }
+  @shift_indexes.size == @windows.size
+    and every index in @shift_indexes { index < schedule.shifts.size }
 }
 
 // Returns the windows in order, or fails for the earliest one that can't be allowed. An early day
@@ -27,7 +28,7 @@ pub fn plan_exact(position: Position, validity: Validity, schedule: Schedule) ->
   // starts on a day off.
   claim if succeeds {
     result.has_shifts_in(schedule) and every at, each in result.windows {
-      is_asked_for(position, validity, schedule, result.shifts[at], each)
+      is_asked_for(position, validity, schedule, result.shift_indexes[at], each)
     }
   }
 
@@ -54,8 +55,9 @@ pub fn plan_exact(position: Position, validity: Validity, schedule: Schedule) ->
 
   // Any other refusal is true of a day that's due, or early, and isn't off.
   claim if fails Refusal.outside(each) {
-    (any shift: Size { is_asked_for(position, validity, schedule, shift, each) })
-      and (each.start < validity.start or each.end > validity.end)
+    (any shift_index: Size {
+      is_asked_for(position, validity, schedule, shift_index, each)
+    }) and (each.start < validity.start or each.end > validity.end)
   }
 
   claim if fails Refusal.bad_window(hours, problem) {
@@ -137,9 +139,9 @@ fn scheduled_windows(
   claim if fails refusal { is_fault_of(position, validity, slots, refusal) }
   claim if succeeds { is_fit(validity, result.windows) }
   claim if succeeds {
-    result.shifts.size == result.windows.size and every at, each in result.windows {
+    result.shift_indexes.size == result.windows.size and every at, each in result.windows {
       any slot in slots {
-        slot.shift == result.shifts[at] and makes(position, slot, each)
+        slot.shift_index == result.shift_indexes[at] and makes(position, slot, each)
       }
     }
   }
@@ -160,7 +162,7 @@ fn scheduled_windows(
   prove every slot in due { slots.has(slot) }
   kept = without_past(position, validity, schedule, due)
   windows = windows_of(position, validity, kept)
-  ExactPlan { windows, shifts: kept[..windows.size].map(slot => slot.shift) }
+  ExactPlan { windows, shift_indexes: kept[..windows.size].map(slot => slot.shift_index) }
 }
 
 // Makes the slots' windows, or fails for the first that can't be allowed. Those that start once the
@@ -212,13 +214,13 @@ spec fn is_asked_for(
   position: Position,
   validity: Validity,
   schedule: Schedule,
-  shift: Size,
+  shift_index: Size,
   asked: Window,
 ) -> Bool {
-  shift < schedule.shifts.size
-    and is_worked(schedule, schedule.shifts[shift], asked.start)
+  shift_index < schedule.shifts.size
+    and is_worked(schedule, schedule.shifts[shift_index], asked.start)
     and any day: Day {
-      hours = schedule.shifts[shift].hours
+      hours = schedule.shifts[shift_index].hours
       is_due(position, validity, hours, day)
         and asked.is_for(hours, position, day)
         and window.on_day(position, hours, day) returns found

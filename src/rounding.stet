@@ -29,8 +29,8 @@ pub fn rounded_windows(
 
   var windows = List<Window>()
   for at, each in exact.windows {
-    if moved_in is some(first) and first.order() < (each.start, exact.shifts[at]) { break }
-    windows.push(rounded(schedule, schedule.shifts[exact.shifts[at]], each, step))
+    if moved_in is some(first) and first.order() < (each.start, exact.shift_indexes[at]) { break }
+    windows.push(rounded(schedule, schedule.shifts[exact.shift_indexes[at]], each, step))
   }
 
   if moved_in is some(first) { fail Refusal.moved_from_day_off(first.exact, first.start) }
@@ -59,10 +59,10 @@ fn rounded_times(shift: Shift, exact: Window, step: RoundStep) -> (Minute, Minut
 }
 
 // A day off's window that rounding would start on a working day, at `start`, with some of it inside
-// the validity. `shift` is its shift's place in the schedule.
-pub data MovedIn { shift: Size, exact: Window, start: Minute }
+// the validity.
+pub data MovedIn { shift_index: Size, exact: Window, start: Minute }
 
-fn MovedIn.order(self) -> (Minute, Size) { (@exact.start, @shift) }
+fn MovedIn.order(self) -> (Minute, Size) { (@exact.start, @shift_index) }
 
 pub fn first_moved_in(
   position: Position,
@@ -113,7 +113,7 @@ fn shift_moved_in(
     }
 
     if moved_to(date, position, validity, schedule, shift, step) is some(exact) {
-      found.push(MovedIn { shift: at, exact, start: utc.midnight(date) })
+      found.push(MovedIn { shift_index: at, exact, start: utc.midnight(date) })
     }
   }
 
@@ -193,7 +193,7 @@ pub spec fn is_rounded_to(
   step: RoundStep,
 ) -> Bool {
   exact.has_shifts_in(schedule) and shown.size == exact.windows.size and every at, each in shown {
-    is_rounded(schedule, schedule.shifts[exact.shifts[at]], exact.windows[at], step, each)
+    is_rounded(schedule, schedule.shifts[exact.shift_indexes[at]], exact.windows[at], step, each)
   }
 }
 
@@ -224,7 +224,7 @@ pub spec fn has_rounding_fault(
   refusal: Refusal,
 ) -> Bool {
   exact.has_shifts_in(schedule) and any at, each in exact.windows {
-    is_rounding_fault(schedule, schedule.shifts[exact.shifts[at]], each, step, refusal)
+    is_rounding_fault(schedule, schedule.shifts[exact.shift_indexes[at]], each, step, refusal)
   }
 }
 

@@ -1,9 +1,8 @@
 // Which days of a schedule get a window, and which are left out on the first and last dates.
 part of exact_plan
 
-// One shift on one day, with the minute when its window would start. `shift` is the shift's place
-// in the schedule.
-data Slot { shift: Size, hours: Hours, day: Day, start: Minute }
+// One shift on one day, with the minute when its window would start.
+data Slot { shift_index: Size, hours: Hours, day: Day, start: Minute }
 
 fn Slot.date(self) -> Day { utc.day_of(@start) }
 
@@ -43,10 +42,10 @@ fn slots_of(position: Position, validity: Validity, schedule: Schedule) -> List<
   var slots = List<Slot>()
   for at, shift in schedule.shifts {
     invariant every slot in slots {
-      slot.shift < at and is_slot(position, validity, schedule, slot)
+      slot.shift_index < at and is_slot(position, validity, schedule, slot)
     }
 
-    invariant slots.all_distinct(slot => (slot.start, slot.shift))
+    invariant slots.all_distinct(slot => (slot.start, slot.shift_index))
     invariant every i in 0..at {
       every day: Day {
         if is_wanted(position, validity, schedule.shifts[i].hours, day) { has_slot(slots, i, day) }
@@ -56,19 +55,24 @@ fn slots_of(position: Position, validity: Validity, schedule: Schedule) -> List<
     slots.append(shift_slots(position, validity, at, shift.hours))
   }
 
-  slots.sort_by(slot => (slot.start, slot.shift))
+  slots.sort_by(slot => (slot.start, slot.shift_index))
   slots
 }
 
 // Where the sun rises or sets near midnight UTC, a shift can start twice on a date, or not at all.
-fn shift_slots(position: Position, validity: Validity, shift: Size, hours: Hours) -> List<Slot> {
+fn shift_slots(
+  position: Position,
+  validity: Validity,
+  shift_index: Size,
+  hours: Hours,
+) -> List<Slot> {
   claim result.all_distinct(slot => slot.start)
   claim every slot in result {
-    slot.shift == shift and slot.hours == hours and is_timely(position, validity, slot)
+    slot.shift_index == shift_index and slot.hours == hours and is_timely(position, validity, slot)
   }
 
   claim every day: Day {
-    if is_wanted(position, validity, hours, day) { has_slot(result, shift, day) }
+    if is_wanted(position, validity, hours, day) { has_slot(result, shift_index, day) }
   }
 
   first_date = validity.first_day()
@@ -76,7 +80,7 @@ fn shift_slots(position: Position, validity: Validity, shift: Size, hours: Hours
   var slots = List<Slot>()
   for day in first_date - search_days..last_date + search_days + 1 {
     invariant every slot in slots {
-      slot.shift == shift
+      slot.shift_index == shift_index
         and slot.hours == hours
         and slot.day < day
         and is_timely(position, validity, slot)
@@ -84,11 +88,11 @@ fn shift_slots(position: Position, validity: Validity, shift: Size, hours: Hours
 
     invariant every earlier: Day {
       if earlier < day and is_wanted(position, validity, hours, earlier) {
-        has_slot(slots, shift, earlier)
+        has_slot(slots, shift_index, earlier)
       }
     }
 
-    slot = Slot { shift, hours, day, start: window.nominal_start(position, hours, day) }
+    slot = Slot { shift_index, hours, day, start: window.nominal_start(position, hours, day) }
     is_under_way =
       slot.date() < first_date <= day and window.nominal_end(position, hours, day) > validity.start
     if first_date <= slot.date() <= last_date or is_under_way { slots.push(slot) }
@@ -108,10 +112,10 @@ fn without_days_off(
   claim is_in_order(result)
   claim every slot in result { is_worked_slot(position, validity, schedule, slot) }
   claim every slot in slots {
-    if is_worked(schedule, schedule.shifts[slot.shift], slot.start) { result.has(slot) }
+    if is_worked(schedule, schedule.shifts[slot.shift_index], slot.start) { result.has(slot) }
   }
 
-  slots.filter(slot => not is_day_off(schedule, schedule.shifts[slot.shift], slot.date()))
+  slots.filter(slot => not is_day_off(schedule, schedule.shifts[slot.shift_index], slot.date()))
 }
 
 // Leaves out the windows that have ended by the validity's start, if one that's kept uses its first

@@ -3,8 +3,8 @@ part of exact_plan
 
 // The slot is for one of the schedule's shifts, on a day that's due or early.
 spec fn is_slot(position: Position, validity: Validity, schedule: Schedule, slot: Slot) -> Bool {
-  slot.shift < schedule.shifts.size
-    and slot.hours == schedule.shifts[slot.shift].hours
+  slot.shift_index < schedule.shifts.size
+    and slot.hours == schedule.shifts[slot.shift_index].hours
     and is_timely(position, validity, slot)
 }
 
@@ -25,15 +25,15 @@ spec fn is_worked_slot(
   slot: Slot,
 ) -> Bool {
   is_slot(position, validity, schedule, slot)
-    and is_worked(schedule, schedule.shifts[slot.shift], slot.start)
+    and is_worked(schedule, schedule.shifts[slot.shift_index], slot.start)
 }
 
-spec fn has_slot(slots: [Slot], shift: Int, day: Day) -> Bool {
-  any slot in slots { slot.shift == shift and slot.day == day }
+spec fn has_slot(slots: [Slot], shift_index: Int, day: Day) -> Bool {
+  any slot in slots { slot.shift_index == shift_index and slot.day == day }
 }
 
 spec fn is_before(a: Slot, b: Slot) -> Bool {
-  a.start < b.start or (a.start == b.start and a.shift < b.shift)
+  a.start < b.start or (a.start == b.start and a.shift_index < b.shift_index)
 }
 
 spec fn is_in_order(slots: [Slot]) -> Bool {
@@ -132,7 +132,7 @@ proof fn slots_ask_for_their_windows(
   claim every slot in slots {
     every each: Window {
       if makes(position, slot, each) {
-        is_asked_for(position, validity, schedule, slot.shift, each)
+        is_asked_for(position, validity, schedule, slot.shift_index, each)
       }
     }
   }

@@ -13,10 +13,10 @@ spec fn MovedIn.is_real(
   schedule: Schedule,
   step: RoundStep,
 ) -> Bool {
-  @shift < schedule.shifts.size
-    and is_moved_in(validity, schedule, schedule.shifts[@shift], @exact, step)
-    and @start == rounded_start(schedule.shifts[@shift], @exact, step)
-    and is_made(position, schedule.shifts[@shift], @exact)
+  @shift_index < schedule.shifts.size
+    and is_moved_in(validity, schedule, schedule.shifts[@shift_index], @exact, step)
+    and @start == rounded_start(schedule.shifts[@shift_index], @exact, step)
+    and is_made(position, schedule.shifts[@shift_index], @exact)
 }
 
 // No window is moved in to the midnight that begins this date.
