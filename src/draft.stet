@@ -2,10 +2,7 @@
 import ./days_off { is_worked }
 import ./empty_parts { empty_parts_of, lacks_just }
 import ./exact_plan { plan_exact }
-import ./rounding {
-  first_moved_in, has_none_moved_in, has_rounding_fault, is_day_off_fault, is_rounded_to,
-  rounded_windows,
-}
+import ./rounding { has_none_moved_from_day_off, is_rounded_to, is_rounding_fault, rounded_windows }
 import ./schedule { RoundStep, Schedule }
 import ./sun { Position }
 import ./validity { Validity }
@@ -44,8 +41,7 @@ pub fn plan(position: Position, validity: Validity, schedule: Schedule) -> Draft
       none => succeeds and result.windows == exact.windows
       some(step) => (if succeeds { is_rounded_to(exact, result.windows, schedule, step) })
         and (if fails refusal {
-          has_rounding_fault(exact, schedule, step, refusal)
-            or is_day_off_fault(position, validity, schedule, step, refusal)
+          is_rounding_fault(position, validity, schedule, exact, step, refusal)
         })
     }
   }
@@ -71,7 +67,9 @@ pub fn plan(position: Position, validity: Validity, schedule: Schedule) -> Draft
 
   // No working day loses its rounded window to the day off before it.
   claim if succeeds and schedule.step is some(step) {
-    every shift in schedule.shifts { has_none_moved_in(position, validity, schedule, shift, step) }
+    every shift in schedule.shifts {
+      has_none_moved_from_day_off(position, validity, schedule, shift, step)
+    }
   }
 
   // A part is said to be empty exactly when none of the windows is from it.
@@ -82,8 +80,8 @@ pub fn plan(position: Position, validity: Validity, schedule: Schedule) -> Draft
   exact = plan_exact(position, validity, Schedule { ..schedule, step: none })
   empty_parts = empty_parts_of(exact, schedule)
   step = schedule.step else return Draft { validity, windows: exact.windows, empty_parts }
-  moved_in = first_moved_in(position, validity, schedule, step)
-  Draft { validity, windows: rounded_windows(schedule, exact, moved_in, step), empty_parts, step }
+  windows = rounded_windows(position, validity, schedule, exact, step)
+  Draft { validity, windows, empty_parts, step }
 }
 
 spec fn without_round(schedule: Schedule) -> Schedule { Schedule { ..schedule, step: none } }

@@ -337,17 +337,18 @@ test "a window that both closes up and moves to a day off is said to close up" {
       + "2027-03-27 0000."
 }
 
-const monday_moved_in = "The window of 2027-03-28, 2355-1212, starts on a day off, but would start "
-  + "on a working day once it's rounded, at 2027-03-29 0000."
+const moved_from_sunday =
+  "The window of 2027-03-28, 2355-1212, starts on a day off, but would start "
+    + "on a working day once it's rounded, at 2027-03-29 0000."
 
 test "a start that rounding moves from a day off is refused, if its window is in the validity" {
   line = "MON-FRI SR-SS ROUND 15"
   from = each("2703280000", "2703290000", "2703291159")
-  expect outcome(aerodrome("VGHS"), from, "2704011300", line) == monday_moved_in
+  expect outcome(aerodrome("VGHS"), from, "2704011300", line) == moved_from_sunday
   expect outcome(aerodrome("VGHS"), "2703291200", "2704011300", line)
     == "30 0000-1200, 31 0000-1200, 1 0000-1200"
   expect outcome(aerodrome("VGHS"), "2703281300", "2703301300", "SR-SS EXC MAR 28 ROUND 15")
-    == monday_moved_in
+    == moved_from_sunday
   expect outcome(dhaka, "2703240000", "2703261300", "THU FRI SR-SS ROUND 15")
     .starts_with("The window of 2027-03-24, 2359-1211, starts on a day off, but")
 }
@@ -369,11 +370,11 @@ test "a start that stays on its day off isn't refused" {
 
 test "of rounding's faults, the first by exact start is named, with ties in the order typed" {
   vghs = aerodrome("VGHS")
-  expect outcome(vghs, "2703280000", "2704031300", "MON-FRI SR-SS ROUND 15") == monday_moved_in
+  expect outcome(vghs, "2703280000", "2704031300", "MON-FRI SR-SS ROUND 15") == moved_from_sunday
   expect outcome(vghs, "2703220000", "2703301300", "MON-FRI SR-SS ROUND 15")
     .starts_with("The window of 2027-03-26, 2357-1212, would start on a day off")
   expect outcome(vghs, "2703281300", "2703301300", "MON SR-SS, SUN SR-SS ROUND 15")
-    == monday_moved_in
+    == moved_from_sunday
   expect outcome(vghs, "2703281300", "2703301300", "SUN SR-SS, MON SR-SS ROUND 15")
     .starts_with("The window of 2027-03-28, 2355-1212, would start on a day off")
   expect outcome(vghs, "2703280000", "2704011200", "MON-FRI SR-SS ROUND 15")

@@ -1,4 +1,12 @@
-// ROUND: moves the exact windows' times by the sun inward, or refuses to.
+// ROUND: moves the exact windows' times by the sun inward. That can cause three faults:
+//
+// - `closed_up`: a window no longer ends after it starts.
+// - `moved_to_day_off`: a window's start moves to 0000 of a day off.
+// - `moved_from_day_off`: a start on a day off moves to 0000 of a working day, with some of its
+//   window inside the validity. That window isn't in the exact plan, so it's searched for.
+//
+// Whatever its kind, the fault that's named is the first by exact start, with ties in the order
+// typed. A window that both closes up and moves to a day off is said to close up.
 part proofs/rounding
 
 import ./days_off { is_day_off, is_worked }
@@ -10,36 +18,51 @@ import ./utc { Day, Minute }
 import ./validity { Validity }
 import ./window { Window }
 
-// Fails for the first window, by its exact start, that can't be allowed once it's rounded.
+// Returns the plan's windows, rounded, or fails for the first fault.
 pub fn rounded_windows(
+  position: Position,
+  validity: Validity,
   schedule: Schedule,
   exact: ExactPlan,
-  moved_in: MovedIn?,
   step: RoundStep,
 ) -> List<Window> {
   proved require exact.has_shifts_in(schedule)
+  claim if succeeds { is_rounded_to(exact, result, schedule, step) }
   claim if succeeds {
-    moved_in is none and is_rounded_to(exact, result, schedule, step)
+    every shift in schedule.shifts {
+      has_none_moved_from_day_off(position, validity, schedule, shift, step)
+    }
   }
 
   claim if fails refusal {
-    has_rounding_fault(exact, schedule, step, refusal)
-      or (moved_in is some(first) and refusal == :moved_from_day_off(first.exact, first.start))
+    is_rounding_fault(position, validity, schedule, exact, step, refusal)
   }
 
+  var faults = all_moved_from_day_off(position, validity, schedule, step)
   var windows = List<Window>()
   for at, each in exact.windows {
-    if moved_in is some(first) and first.order() < (each.start, exact.shift_indexes[at]) { break }
-    windows.push(rounded(schedule, schedule.shifts[exact.shift_indexes[at]], each, step))
+    shift_index = exact.shift_indexes[at]
+    moved = rounded(schedule, schedule.shifts[shift_index], each, step) catch refusal {
+      faults.push(Fault { exact_start: each.start, shift_index, refusal })
+      continue
+    }
+
+    windows.push(moved)
   }
 
-  if moved_in is some(first) { fail Refusal.moved_from_day_off(first.exact, first.start) }
+  if faults.min_by(fault => (fault.exact_start, fault.shift_index)) is some(first) {
+    fail first.refusal
+  }
+
   windows
 }
 
+// A refusal, with what decides whether it's the first.
+data Fault { exact_start: Minute, shift_index: Size, refusal: Refusal }
+
 fn rounded(schedule: Schedule, shift: Shift, exact: Window, step: RoundStep) -> Window {
   claim if succeeds { is_rounded(schedule, shift, exact, step, result) }
-  claim if fails refusal { is_rounding_fault(schedule, shift, exact, step, refusal) }
+  claim if fails refusal { is_fault_of_window(schedule, shift, exact, step, refusal) }
 
   (start, end) = rounded_times(shift, exact, step)
   moved = Window(start, end) catch _ { fail Refusal.closed_up(exact, start, end) }
@@ -58,75 +81,67 @@ fn rounded_times(shift: Shift, exact: Window, step: RoundStep) -> (Minute, Minut
   (start, end)
 }
 
-// A day off's window that rounding would start on a working day, at `start`, with some of it inside
-// the validity.
-pub data MovedIn { shift_index: Size, exact: Window, start: Minute }
-
-fn MovedIn.order(self) -> (Minute, Size) { (@exact.start, @shift_index) }
-
-pub fn first_moved_in(
+fn all_moved_from_day_off(
   position: Position,
   validity: Validity,
   schedule: Schedule,
   step: RoundStep,
-) -> MovedIn? {
-  claim if result is some(first) { first.is_real(position, validity, schedule, step) }
-  claim if result is none {
-    every shift in schedule.shifts { has_none_moved_in(position, validity, schedule, shift, step) }
+) -> List<Fault> {
+  claim every fault in result {
+    is_moved_from_day_off_fault(position, validity, schedule, step, fault.refusal)
   }
 
-  var found = List<MovedIn>()
-  for at, shift in schedule.shifts {
-    invariant every each in found { each.is_real(position, validity, schedule, step) }
-    invariant if found.is_empty() {
-      every i in 0..at {
-        has_none_moved_in(position, validity, schedule, schedule.shifts[i], step)
-      }
-    }
-
-    found.append(shift_moved_in(position, validity, schedule, at, step))
-  }
-
-  found.min_by(each => each.order())
-}
-
-fn shift_moved_in(
-  position: Position,
-  validity: Validity,
-  schedule: Schedule,
-  at: Size,
-  step: RoundStep,
-) -> List<MovedIn> {
-  proved require at < schedule.shifts.size
-  claim every each in result { each.is_real(position, validity, schedule, step) }
   claim if result.is_empty() {
-    has_none_moved_in(position, validity, schedule, schedule.shifts[at], step)
+    every shift in schedule.shifts {
+      has_none_moved_from_day_off(position, validity, schedule, shift, step)
+    }
   }
 
-  shift = schedule.shifts[at]
-  var found = List<MovedIn>()
-  for date in validity.first_day()..validity.last_day() + 1 {
-    invariant if found.is_empty() {
-      every earlier in validity.first_day()..date {
-        has_none_moved_to(earlier, position, validity, schedule, shift, step)
+  var faults = List<Fault>()
+  for shift_index, shift in schedule.shifts {
+    invariant every fault in faults {
+      is_moved_from_day_off_fault(position, validity, schedule, step, fault.refusal)
+    }
+
+    invariant if faults.is_empty() {
+      every i in 0..shift_index {
+        has_none_moved_from_day_off(position, validity, schedule, schedule.shifts[i], step)
       }
     }
 
-    if moved_to(date, position, validity, schedule, shift, step) is some(exact) {
-      found.push(MovedIn { shift_index: at, exact, start: utc.midnight(date) })
+    for date in validity.first_day()..validity.last_day() + 1 {
+      invariant every fault in faults {
+        is_moved_from_day_off_fault(position, validity, schedule, step, fault.refusal)
+      }
+
+      invariant if faults.is_empty() {
+        (every i in 0..shift_index {
+          has_none_moved_from_day_off(position, validity, schedule, schedule.shifts[i], step)
+        })
+          and every earlier in validity.first_day()..date {
+            has_none_moved_from_day_off_at(earlier, position, validity, schedule, shift, step)
+          }
+      }
+
+      if moved_from_day_off_at(date, position, validity, schedule, shift, step) is some(exact) {
+        refusal = Refusal.moved_from_day_off(exact, utc.midnight(date))
+        faults.push(Fault { exact_start: exact.start, shift_index, refusal })
+      }
+    }
+
+    prove if faults.is_empty() {
+      has_none_moved_from_day_off(position, validity, schedule, shift, step)
+    } by {
+      only_midnights_change_the_date(position, validity, schedule, shift, step)
     }
   }
 
-  prove if found.is_empty() { has_none_moved_in(position, validity, schedule, shift, step) } by {
-    only_midnights_move_in(position, validity, schedule, shift, step)
-  }
-
-  found
+  faults
 }
 
-// Returns the shift's window that's moved in to the midnight which begins this date. The sun is
-// slow to work out, so the days off are looked at first.
-fn moved_to(
+// Returns the shift's window that's moved from a day off to the midnight which begins this date.
+// The sun is slow to work out, so the days off are looked at first.
+fn moved_from_day_off_at(
   date: Day,
   position: Position,
   validity: Validity,
@@ -135,13 +150,13 @@ fn moved_to(
   step: RoundStep,
 ) -> Window? {
   claim if result is some(exact) {
-    is_moved_in(validity, schedule, shift, exact, step)
+    is_moved_from_day_off(validity, schedule, shift, exact, step)
       and rounded_start(shift, exact, step) == date * 1440
       and is_made(position, shift, exact)
   }
 
   claim if result is none {
-    has_none_moved_to(date, position, validity, schedule, shift, step)
+    has_none_moved_from_day_off_at(date, position, validity, schedule, shift, step)
   }
 
   :sun(event, offset) = shift.hours.start else return none
@@ -160,8 +175,12 @@ fn moved_to(
 
 // ROUND moves a start by the sun later, to where the UTC clock shows a multiple of the step.
 spec fn rounded_start(shift: Shift, exact: Window, step: RoundStep) -> Int {
-  past = exact.start.floor_mod(1440) % step
-  if shift.hours.start is :clock(_) or past == 0 { exact.start } else { exact.start - past + step }
+  excess = exact.start.floor_mod(1440) % step
+  if shift.hours.start is :clock(_) or excess == 0 {
+    exact.start
+  } else {
+    exact.start - excess + step
+  }
 }
 
 // It moves an end by the sun earlier.
@@ -198,7 +217,7 @@ pub spec fn is_rounded_to(
 }
 
 // The refusal is true of the exact window, once that's rounded.
-spec fn is_rounding_fault(
+spec fn is_fault_of_window(
   schedule: Schedule,
   shift: Shift,
   exact: Window,
@@ -217,20 +236,24 @@ spec fn is_rounding_fault(
   }
 }
 
-pub spec fn has_rounding_fault(
-  exact: ExactPlan,
+// The refusal is one of the three faults, and it's true.
+pub spec fn is_rounding_fault(
+  position: Position,
+  validity: Validity,
   schedule: Schedule,
+  exact: ExactPlan,
   step: RoundStep,
   refusal: Refusal,
 ) -> Bool {
-  exact.has_shifts_in(schedule) and any at, each in exact.windows {
-    is_rounding_fault(schedule, schedule.shifts[exact.shift_indexes[at]], each, step, refusal)
-  }
+  is_moved_from_day_off_fault(position, validity, schedule, step, refusal)
+    or (exact.has_shifts_in(schedule) and any at, each in exact.windows {
+      is_fault_of_window(schedule, schedule.shifts[exact.shift_indexes[at]], each, step, refusal)
+    })
 }
 
 // The exact window starts on a day off. Once it's rounded, it would start on a working day, and
 // some of it would be inside the validity.
-spec fn is_moved_in(
+spec fn is_moved_from_day_off(
   validity: Validity,
   schedule: Schedule,
   shift: Shift,
@@ -249,8 +272,8 @@ spec fn is_made(position: Position, shift: Shift, exact: Window) -> Bool {
   }
 }
 
-// Of all the days there are, none has a window that's moved in.
-pub spec fn has_none_moved_in(
+// Of all the days there are, none has a window that's moved from a day off.
+pub spec fn has_none_moved_from_day_off(
   position: Position,
   validity: Validity,
   schedule: Schedule,
@@ -259,13 +282,13 @@ pub spec fn has_none_moved_in(
 ) -> Bool {
   every day: Day {
     if window.on_day(position, shift.hours, day) returns exact {
-      not is_moved_in(validity, schedule, shift, exact, step)
+      not is_moved_from_day_off(validity, schedule, shift, exact, step)
     }
   }
 }
 
 // The refusal is true of a window that the schedule's hours give on a day off.
-pub spec fn is_day_off_fault(
+spec fn is_moved_from_day_off_fault(
   position: Position,
   validity: Validity,
   schedule: Schedule,
@@ -273,7 +296,7 @@ pub spec fn is_day_off_fault(
   refusal: Refusal,
 ) -> Bool {
   refusal is :moved_from_day_off(named, start) and any shift in schedule.shifts {
-    is_moved_in(validity, schedule, shift, named, step)
+    is_moved_from_day_off(validity, schedule, shift, named, step)
       and start == rounded_start(shift, named, step)
       and is_made(position, shift, named)
   }
