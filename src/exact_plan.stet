@@ -1,4 +1,5 @@
-// Settles which windows a schedule has, from their exact times. ROUND plays no part here.
+// Settles which windows a schedule has, from their exact times, before ROUND moves any. The top of
+// slots.stet explains the words due, early, past, late and settled.
 part slots, proofs/exact_plan
 
 import ./days_off { is_day_off, is_touched, is_worked, touches }
@@ -7,7 +8,7 @@ import ./schedule { Hours, Schedule, Shift }
 import ./sun { Position }
 import ./utc { Day, Minute }
 import ./validity { Validity }
-import ./window { Window }
+import ./window { Problem, Window }
 
 // The windows before ROUND moves them, and the place in the schedule of each one's shift.
 pub data ExactPlan { windows: List<Window>, shift_indexes: List<Size> }
@@ -17,8 +18,12 @@ pub spec fn ExactPlan.has_shifts_in(self, schedule: Schedule) -> Bool {
     and every index in @shift_indexes { index < schedule.shifts.size }
 }
 
-// Returns the windows in order, or fails for the earliest one that can't be allowed. An early day
-// whose window can't be made is the last fault to be named, as its date may be before the validity.
+// Returns the windows in order, or fails for the first of these:
+//
+// 1. An excepted date that the validity doesn't touch.
+// 2. The earliest window that can't be allowed.
+// 3. Having no window at all.
+// 4. An early problem, which is last since its date may be before the validity.
 pub fn plan_exact(position: Position, validity: Validity, schedule: Schedule) -> ExactPlan {
   claim if succeeds {
     not result.windows.is_empty() and is_fit(validity, result.windows)
@@ -53,7 +58,7 @@ pub fn plan_exact(position: Position, validity: Validity, schedule: Schedule) ->
     }
   }
 
-  // Any other refusal is true of a day that's due, or early, and isn't off.
+  // Any other refusal is true of a day that's due and isn't off.
   claim if fails Refusal.outside(each) {
     (any shift_index: Size {
       is_asked_for(position, validity, schedule, shift_index, each)
@@ -64,7 +69,7 @@ pub fn plan_exact(position: Position, validity: Validity, schedule: Schedule) ->
     any shift in schedule.shifts {
       shift.hours == hours and any day: Day {
         problem.is_real(hours, position, day)
-          and (is_due(position, validity, hours, day) or is_early(position, validity, hours, day))
+          and is_due(position, validity, hours, day)
           and is_worked(schedule, shift, window.nominal_start(position, hours, day))
       }
     }
@@ -83,15 +88,21 @@ pub fn plan_exact(position: Position, validity: Validity, schedule: Schedule) ->
 
   claim if fails Refusal.no_windows {
     every shift in schedule.shifts {
-      every day: Day { not is_due(position, validity, shift.hours, day) }
+      every day: Day {
+        if is_due(position, validity, shift.hours, day) {
+          has_early_problem(position, validity, shift.hours, day)
+        }
+      }
     }
   }
 
   claim if fails Refusal.only_days_off {
     every shift in schedule.shifts {
       every day: Day {
-        not (is_due(position, validity, shift.hours, day)
-          and is_worked(schedule, shift, window.nominal_start(position, shift.hours, day)))
+        if is_due(position, validity, shift.hours, day)
+            and is_worked(schedule, shift, window.nominal_start(position, shift.hours, day)) {
+          has_early_problem(position, validity, shift.hours, day)
+        }
       }
     }
   }
@@ -99,7 +110,10 @@ pub fn plan_exact(position: Position, validity: Validity, schedule: Schedule) ->
   // The days are only blamed if some day would be due a window without them.
   claim if fails Refusal.only_days_off {
     any shift in schedule.shifts {
-      any day: Day { is_due(position, validity, shift.hours, day) }
+      any day: Day {
+        is_due(position, validity, shift.hours, day)
+          and not has_early_problem(position, validity, shift.hours, day)
+      }
     }
   }
 
@@ -112,22 +126,22 @@ pub fn plan_exact(position: Position, validity: Validity, schedule: Schedule) ->
     fail Refusal.stray_date(stray)
   }
 
-  daily = slots_of(position, validity, schedule)
-  slots = without_days_off(position, validity, schedule, daily)
+  due = slots_of(position, validity, schedule)
+  slots = without_days_off(position, validity, schedule, due)
   proof slots_ask_for_their_windows(position, validity, schedule, slots)
   exact = scheduled_windows(position, validity, schedule, slots)
   if exact.windows.is_empty() {
-    proof nothing_is_due(position, validity, schedule, slots)
-    is_any_due = daily.any(slot => not slot.is_lost(position, validity))
-    fail if is_any_due { Refusal.only_days_off } else { Refusal.no_windows }
+    proof only_early_problems_are_due(position, validity, schedule, slots)
+    could_other_days_help = due.any(slot => slot.early_problem(position, validity) is none)
+    fail if could_other_days_help { Refusal.only_days_off } else { Refusal.no_windows }
   }
 
-  check_early_days(position, validity, slots)
+  if first_early_problem(position, validity, slots) is some(refusal) { fail refusal }
   proof nothing_is_lost(position, validity, schedule, slots, exact.windows)
   exact
 }
 
-// Returns the windows of the slots that are due, less those that may be left out.
+// Returns the slots' windows, less those that may be left out. It passes over early problems.
 fn scheduled_windows(
   position: Position,
   validity: Validity,
@@ -135,7 +149,7 @@ fn scheduled_windows(
   slots: [Slot],
 ) -> ExactPlan {
   proved require is_in_order(slots)
-  proved require every slot in slots { is_timely(position, validity, slot) }
+  proved require every slot in slots { is_due_slot(position, validity, slot) }
   claim if fails refusal { is_fault_of(position, validity, slots, refusal) }
   claim if succeeds { is_fit(validity, result.windows) }
   claim if succeeds {
@@ -148,28 +162,28 @@ fn scheduled_windows(
 
   claim if succeeds {
     every slot in slots {
-      if is_due(position, validity, slot.hours, slot.day) {
+      if not has_early_problem(position, validity, slot.hours, slot.day) {
         is_settled(position, validity, slot, result.windows)
       }
     }
   }
 
-  due = slots.filter(slot => not slot.is_lost(position, validity))
+  rest = slots.filter(slot => slot.early_problem(position, validity) is none)
   prove every slot in slots {
-    if is_due(position, validity, slot.hours, slot.day) { due.has(slot) }
+    if not has_early_problem(position, validity, slot.hours, slot.day) { rest.has(slot) }
   }
 
-  prove every slot in due { slots.has(slot) }
-  kept = without_past(position, validity, schedule, due)
+  prove every slot in rest { slots.has(slot) }
+  kept = without_past(position, validity, schedule, rest)
   windows = windows_of(position, validity, kept)
   ExactPlan { windows, shift_indexes: kept[..windows.size].map(slot => slot.shift_index) }
 }
 
-// Makes the slots' windows, or fails for the first that can't be allowed. Those that start once the
-// validity has ended are left out, if the last that's kept uses their date.
+// Makes the slots' windows, or fails for the first that can't be allowed. Late slots may be left
+// out.
 fn windows_of(position: Position, validity: Validity, slots: [Slot]) -> List<Window> {
   proved require is_in_order(slots)
-  proved require every slot in slots { is_timely(position, validity, slot) }
+  proved require every slot in slots { is_due_slot(position, validity, slot) }
   claim if fails refusal { is_fault_of(position, validity, slots, refusal) }
   claim if succeeds { is_fit(validity, result) }
   claim if succeeds {
@@ -190,12 +204,7 @@ fn windows_of(position: Position, validity: Validity, slots: [Slot]) -> List<Win
     invariant windows.size == at and is_fit(validity, windows)
     invariant every i, each in windows { makes(position, slots[i], each) }
 
-    if slot.start >= validity.end
-        and windows.last() is some(previous)
-        and utc.day_of(previous.end) == validity.last_day() {
-      break
-    }
-
+    if can_leave_out_late(validity, slot, windows) { break }
     found = slot.window(position)
     if found.start < validity.start or found.end > validity.end { fail Refusal.outside(found) }
     if windows.last() is some(previous) and found.start < previous.end {
@@ -229,7 +238,7 @@ spec fn is_asked_for(
 }
 
 // Of all the days there are, each that's due and isn't off has its window. The only ones that may
-// be left out are wholly outside the validity, on a date that another window uses.
+// be left out are late or past, on a date that another window uses.
 spec fn has_due_days(
   position: Position,
   validity: Validity,
@@ -245,8 +254,8 @@ spec fn has_due_days(
         each.start == start and each.is_for(shift.hours, position, day)
       })
         or (start >= validity.end and any each in windows { is_same_date(each.end, start) })
-        or (window.on_day(position, shift.hours, day) returns early
-          and early.end <= validity.start
+        or (window.on_day(position, shift.hours, day) returns past
+          and past.end <= validity.start
           and any each in windows { is_same_date(each.start, start) })
     }
   }

@@ -1,21 +1,17 @@
 // Why an exact plan has just the windows that were asked for.
 part of exact_plan
 
-// The slot is for one of the schedule's shifts, on a day that's due or early.
+// The slot is for one of the schedule's shifts, on a day that's due.
 spec fn is_slot(position: Position, validity: Validity, schedule: Schedule, slot: Slot) -> Bool {
   slot.shift_index < schedule.shifts.size
     and slot.hours == schedule.shifts[slot.shift_index].hours
-    and is_timely(position, validity, slot)
+    and is_due_slot(position, validity, slot)
 }
 
-spec fn is_timely(position: Position, validity: Validity, slot: Slot) -> Bool {
+spec fn is_due_slot(position: Position, validity: Validity, slot: Slot) -> Bool {
   window.nominal_start(position, slot.hours, slot.day) returns _
     and window.nominal_start(position, slot.hours, slot.day) == slot.start
-    and is_wanted(position, validity, slot.hours, slot.day)
-}
-
-spec fn is_wanted(position: Position, validity: Validity, hours: Hours, day: Day) -> Bool {
-  is_due(position, validity, hours, day) or is_early(position, validity, hours, day)
+    and is_due(position, validity, slot.hours, slot.day)
 }
 
 spec fn is_worked_slot(
@@ -47,20 +43,6 @@ spec fn makes(position: Position, slot: Slot, made: Window) -> Bool {
     and found == made
     and made.start == slot.start
     and made.is_for(slot.hours, position, slot.day)
-}
-
-spec fn has_ended(position: Position, validity: Validity, slot: Slot) -> Bool {
-  slot.start < validity.start
-    and window.on_day(position, slot.hours, slot.day) returns found
-    and found.end <= validity.start
-}
-
-// The slot has its window, or may be left out.
-spec fn is_settled(position: Position, validity: Validity, slot: Slot, windows: [Window]) -> Bool {
-  (any each in windows { makes(position, slot, each) })
-    or (slot.start >= validity.end and any each in windows { is_same_date(each.end, slot.start) })
-    or (has_ended(position, validity, slot)
-      and any each in windows { is_same_date(each.start, slot.start) })
 }
 
 // The refusal is true of these slots.
@@ -99,7 +81,7 @@ spec fn has_every_worked_day(
 ) -> Bool {
   every at, shift in schedule.shifts {
     every day: Day {
-      if is_wanted(position, validity, shift.hours, day)
+      if is_due(position, validity, shift.hours, day)
           and is_worked(schedule, shift, window.nominal_start(position, shift.hours, day)) {
         has_slot(slots, at, day)
       }
@@ -107,17 +89,24 @@ spec fn has_every_worked_day(
   }
 }
 
-proof fn nothing_is_due(position: Position, validity: Validity, schedule: Schedule, slots: [Slot]) {
+proof fn only_early_problems_are_due(
+  position: Position,
+  validity: Validity,
+  schedule: Schedule,
+  slots: [Slot],
+) {
   require has_every_worked_day(position, validity, schedule, slots)
   require every slot in slots {
     is_slot(position, validity, schedule, slot)
-      and not is_due(position, validity, slot.hours, slot.day)
+      and has_early_problem(position, validity, slot.hours, slot.day)
   }
 
   claim every shift in schedule.shifts {
     every day: Day {
-      not (is_due(position, validity, shift.hours, day)
-        and is_worked(schedule, shift, window.nominal_start(position, shift.hours, day)))
+      if is_due(position, validity, shift.hours, day)
+          and is_worked(schedule, shift, window.nominal_start(position, shift.hours, day)) {
+        has_early_problem(position, validity, shift.hours, day)
+      }
     }
   }
 }
@@ -138,8 +127,8 @@ proof fn slots_ask_for_their_windows(
   }
 }
 
-// Each of the shift's working days has a slot, which has its window or may be left out.
-spec fn is_served(
+// Each of the shift's working days that's due has a slot, which is settled.
+spec fn has_settled_slots(
   position: Position,
   validity: Validity,
   schedule: Schedule,
@@ -148,12 +137,12 @@ spec fn is_served(
   windows: [Window],
 ) -> Bool {
   every day: Day {
-    if is_wanted(position, validity, shift.hours, day)
+    if is_due(position, validity, shift.hours, day)
         and is_worked(schedule, shift, window.nominal_start(position, shift.hours, day)) {
       any slot in slots {
         slot.hours == shift.hours
           and slot.day == day
-          and is_timely(position, validity, slot)
+          and is_due_slot(position, validity, slot)
           and is_settled(position, validity, slot, windows)
       }
     }
@@ -178,12 +167,12 @@ proof fn nothing_is_lost(
       and has_sun_starts(position, validity, schedule, shift, windows)
       and has_own_days(position, validity, schedule, shift, windows)
   } by {
-    served_has_days(position, validity, schedule, shift, slots, windows)
-    served_has_starts(position, validity, schedule, shift, slots, windows)
+    settled_slots_have_days(position, validity, schedule, shift, slots, windows)
+    settled_slots_have_starts(position, validity, schedule, shift, slots, windows)
   }
 }
 
-proof fn served_has_days(
+proof fn settled_slots_have_days(
   position: Position,
   validity: Validity,
   schedule: Schedule,
@@ -191,7 +180,7 @@ proof fn served_has_days(
   slots: [Slot],
   windows: [Window],
 ) {
-  require is_served(position, validity, schedule, shift, slots, windows)
+  require has_settled_slots(position, validity, schedule, shift, slots, windows)
   claim has_due_days(position, validity, schedule, shift, windows)
   claim has_own_days(position, validity, schedule, shift, windows)
 
@@ -200,13 +189,13 @@ proof fn served_has_days(
         and window.nominal_end(position, shift.hours, day) returns end
         and start < validity.end
         and end > validity.start {
-      is_wanted(position, validity, shift.hours, day)
+      is_due(position, validity, shift.hours, day)
     }
   }
 }
 
 // A start inside the validity is on a day that's due, and that can't be left out.
-proof fn served_has_starts(
+proof fn settled_slots_have_starts(
   position: Position,
   validity: Validity,
   schedule: Schedule,
@@ -214,7 +203,7 @@ proof fn served_has_starts(
   slots: [Slot],
   windows: [Window],
 ) {
-  require is_served(position, validity, schedule, shift, slots, windows)
+  require has_settled_slots(position, validity, schedule, shift, slots, windows)
   require has_due_days(position, validity, schedule, shift, windows)
   claim has_clock_starts(validity, schedule, shift, windows)
   claim has_sun_starts(position, validity, schedule, shift, windows)
