@@ -41,6 +41,22 @@ pub fn rounded_windows(
   var faults = all_moved_from_day_off(position, validity, schedule, step)
   var windows = List<Window>()
   for at, each in exact.windows {
+    invariant every fault in faults {
+      is_rounding_fault(position, validity, schedule, exact, step, fault.refusal)
+    }
+
+    invariant if faults.is_empty() {
+      every shift in schedule.shifts {
+        has_none_moved_from_day_off(position, validity, schedule, shift, step)
+      }
+    }
+
+    invariant if faults.is_empty() {
+      windows.size == at and every i, shown in windows {
+        is_rounded(schedule, schedule.shifts[exact.shift_indexes[i]], exact.windows[i], step, shown)
+      }
+    }
+
     shift_index = exact.shift_indexes[at]
     moved = rounded(schedule, schedule.shifts[shift_index], each, step) catch refusal {
       faults.push(Fault { exact_start: each.start, shift_index, refusal })
