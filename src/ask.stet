@@ -13,7 +13,7 @@ import extra/tui
 // The bytes of a line from `start` to `end`.
 pub data Span { start: Size, end: Size }
 
-// Why a line isn't an answer, and which part of it is at fault.
+// Why a line isn't an answer, and which span of it is at fault.
 pub data Complaint { message: Text, span: Span? = none }
 
 // The person left, or the input ended.

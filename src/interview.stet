@@ -9,8 +9,8 @@ import ./schedule { Schedule }
 import ./utc
 import ./validity { NoticeTime, Validity }
 
-// The next question, with the answers so far.
-type Step =
+// A question, with the answers that come before it.
+type Question =
   | aerodrome
   | start(Aerodrome)
   | end(Aerodrome, NoticeTime)
@@ -30,12 +30,12 @@ spec fn is_last_period(period: Validity) -> Bool {
 // The draft was planned for this aerodrome and validity, and for the schedule that was last given.
 // The last review was of it, and got a yes.
 spec fn is_agreed(drafted: Draft, place: Aerodrome, period: Validity) -> Bool {
-  last ask_schedule returned some(daily)
+  last ask_schedule returned some(last_given)
     and last draft.plan(position, during, asked_for) returned planned
     and identical(position.latitude, place.latitude)
     and identical(position.longitude, place.longitude)
     and during == period
-    and asked_for == daily
+    and asked_for == last_given
     and planned == drafted
     and last review(_, named, reviewed) returned true
     and identical(named, place)
@@ -51,16 +51,16 @@ pub fn run(edit asker: Asker, aerodromes: Catalog) -> Draft {
   }
 
   say("Type part of an aerodrome's code or name. Later, \"back\" returns to the question before.")
-  var step = Step.aerodrome
+  var next = Question.aerodrome
   loop {
-    invariant match step {
+    invariant match next {
       :aerodrome => true
       :start(place) => is_last_place(place)
       :end(place, start) => is_last_place(place) and is_last_start(start)
       :schedule(place, period) => is_last_place(place) and is_last_period(period)
     }
 
-    step = match step {
+    next = match next {
       :aerodrome => :start(ask_aerodrome(edit asker, aerodromes))
       :start(place) => match ask_start(edit asker) {
         some(start) => :end(place, start)
@@ -139,14 +139,16 @@ fn ask_schedule(edit asker: Asker) -> Schedule? {
   ask_or_back(
     edit asker,
     "Daily schedule",
-    line => schedule.parse(line) catch part {
-      fail Complaint { message: part.reason.message, span: span_of(part) }
+    line => schedule.parse(line) catch unreadable {
+      fail Complaint { message: unreadable.reason.message, span: span_of(unreadable) }
     },
-    line => schedule.mistake_so_far(line).map(part => span_of(part)),
+    line => schedule.mistake_so_far(line).map(span_of),
   )
 }
 
-fn span_of(part: schedule.Unreadable) -> Span { Span { start: part.start, end: part.end } }
+fn span_of(unreadable: schedule.Unreadable) -> Span {
+  Span { start: unreadable.start, end: unreadable.end }
+}
 
 fn ask_or_back<T: Owned>(
   edit asker: Asker,
@@ -172,8 +174,8 @@ fn ask_until_approved(edit asker: Asker, place: Aerodrome, period: Validity) -> 
   say("Days are UTC: a window's day is the UTC date on which it starts.")
   say("End with ROUND 5, 10, 15 or 30 to move the sun's times inward, as in SR+30-SS ROUND 15.")
   loop {
-    daily = try ask_schedule(edit asker)
-    drafted = draft.plan(place.position(), period, daily) catch refusal {
+    given = try ask_schedule(edit asker)
+    drafted = draft.plan(place.position(), period, given) catch refusal {
       say("Refused. {refusal.message(place.position(), period)}\n{refusal.advice()}")
       continue
     }

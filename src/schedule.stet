@@ -86,13 +86,13 @@ pub fn mistake_so_far(line: Str) -> Unreadable? {
   mistake(line)
 }
 
-// The last part of one of these finishes any token that can be finished.
+// The ending of one of these finishes any token that can be finished.
 const words: List<Text> = ["DLY", "DAILY", "SR", "SS", "PLUS", "MINUS", "TO", "NEXT", "EXC"]
   + ["ROUND", "000", "1", "9"]
   + utc.months
   + Weekday.all.map(weekday => "{weekday.word}")
 
-// Returns the part that can't be read, unless the line only stops too soon.
+// Returns the text that can't be read, unless the line only stops too soon.
 fn mistake(line: Str) -> Unreadable? {
   _ = parse(line) catch problem {
     return if problem.start < line.size { problem } else { none }

@@ -99,7 +99,7 @@ expect days_of("WED MON-THU SUN SR-SS") == "WED MON TUE THU SUN"
 expect days_of("SAT 0800-1200 1300-1700,DLY 1800-1900") == "SAT; SAT; MON TUE WED THU FRI SAT SUN"
 expect days_of("0800-1200, SUN 1300-1700") == "MON TUE WED THU FRI SAT SUN; SUN"
 
-// Returns the line with brackets around the part that can't be read, and the reason.
+// Returns the line with brackets around the text that can't be read, and the reason.
 fn marked(line: Str) -> Text {
   _ = parse(line) catch e {
     return "{line[..e.start]}[{line[e.start..e.end]}]{line[e.end..]} {e.reason.name}"
@@ -156,9 +156,9 @@ test "a mistake is marked as soon as it's typed" {
   expect mistake_so_far("SR-SS ROUND " + each("7", "0", "1 ", "12", "50", "15 E")) is not none
 }
 
-test "the marked part is always in the line" (pieces: List<u8>, noise: Text) {
-  parts: List<Text> = words + ["+", "-", " ", ",", "30", "0800", ":", "é", "\n", noise]
-  line = pieces.map(piece => parts[Int(piece) % parts.size]).join("")
+test "the marked text is always in the line" (pieces: List<u8>, noise: Text) {
+  tokens: List<Text> = words + ["+", "-", " ", ",", "30", "0800", ":", "é", "\n", noise]
+  line = pieces.map(piece => tokens[Int(piece) % tokens.size]).join("")
   _ = mistake_so_far(line)
   _ = parse(line) catch e {
     expect e.start <= e.end and line.slice(e.start, e.end) is not none
