@@ -149,8 +149,8 @@ pub fn on_day(position: Position, hours: Hours, day: Day) -> Window {
     }
   }
 
-  start = time_of(position, hours.start, day)
-  end = time_of(position, hours.end, end_day(position, hours, day, start))
+  start = time_of(position, hours.start, day).actual()
+  end = time_of(position, hours.end, end_day(position, hours, day, start)).actual()
   prove asks_for(hours, position, day, start, end)
   Window(start, end)
 }
@@ -159,7 +159,7 @@ pub fn on_day(position: Position, hours: Hours, day: Day) -> Window {
 pub fn nominal_start(position: Position, hours: Hours, day: Day) -> Minute {
   claim is_on_day(hours.start, position, day, result)
 
-  nominal_time(position, hours.start, day)
+  time_of(position, hours.start, day).nominal
 }
 
 // Returns where `on_day` ends its window, or where it would if the window can't be made.
@@ -175,7 +175,7 @@ pub fn nominal_end(position: Position, hours: Hours, day: Day) -> Minute {
   }
 
   start = nominal_start(position, hours, day)
-  nominal_time(position, hours.end, end_day(position, hours, day, start))
+  time_of(position, hours.end, end_day(position, hours, day, start)).nominal
 }
 
 // Returns the day whose clock time, sunrise or sunset ends the window of `day`.
@@ -198,32 +198,34 @@ fn end_day(position: Position, hours: Hours, day: Day, start: Minute) -> Day {
   }
 }
 
-fn time_of(position: Position, term: Term, day: Day) -> Minute {
-  claim if fails Problem.no_event(local_day, date, lacking, why) {
+// When a term comes on some day. If its sunrise or sunset is missing, `problem` says so, and
+// `nominal` counts from the noon or midnight when the sun comes closest.
+data TermTime { nominal: Minute, problem: Problem? = none }
+
+// Fails if the sunrise or sunset is missing.
+fn TermTime.actual(self) -> Minute {
+  if @problem is some(problem) { fail problem }
+  @nominal
+}
+
+fn time_of(position: Position, term: Term, day: Day) -> TermTime {
+  claim is_on_day(term, position, day, result.nominal)
+  claim if term is :sun(event, offset) {
+    sun.occurrence(position, event, day) returns _
+      and result.nominal == sun.occurrence(position, event, day).minute + offset
+  }
+
+  claim if result.problem is some(:no_event(local_day, date, lacking, why)) {
     needs(term, lacking) and local_day == day and sun.is_lacking(position, lacking, day, date, why)
   }
 
   match term {
-    :clock(clock) => utc.midnight(day) + clock
+    :clock(clock) => TermTime { nominal: utc.midnight(day) + clock }
     :sun(event, offset) => {
       Occurrence { minute, missing } = sun.occurrence(position, event, day)
-      if missing is some(why) { fail Problem.no_event(day, utc.day_of(minute), event, why) }
-      minute + offset
+      problem = missing.map(why => Problem.no_event(day, utc.day_of(minute), event, why))
+      TermTime { nominal: minute + offset, problem }
     }
-  }
-}
-
-// Like `time_of`, but a missing event counts as the noon or midnight when the sun comes closest.
-fn nominal_time(position: Position, term: Term, day: Day) -> Minute {
-  claim is_on_day(term, position, day, result)
-  claim if term is :sun(event, offset) {
-    sun.occurrence(position, event, day) returns _
-      and result == sun.occurrence(position, event, day).minute + offset
-  }
-
-  match term {
-    :clock(clock) => utc.midnight(day) + clock
-    :sun(event, offset) => sun.occurrence(position, event, day).minute + offset
   }
 }
 
