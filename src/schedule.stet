@@ -135,7 +135,7 @@ type Reader { line: Str, at: Size = 0 }
 fn Reader.peek(self) -> Token { token_at(@line, @at) }
 
 fn Reader.eat(edit self, word: Str) -> Bool {
-  token = token_at(@line, @at)
+  token = @peek()
   if not token.text.equals_no_case_ascii(word) { return false }
   @at = token.end()
   true
@@ -191,7 +191,7 @@ fn Reader.term(edit self, if_absent: Reason) -> Term {
     if @eat(event.term) { return :sun(event, @offset()) }
   }
 
-  token = token_at(@line, @at)
+  token = @peek()
   if not token.is_number() { fail token.unreadable(if_absent) }
   clock = utc.parse_clock(token.text) else fail token.unreadable(:bad_clock)
   @at = token.end()
@@ -207,7 +207,7 @@ fn Reader.offset(edit self) -> Offset {
 }
 
 fn Reader.minutes(edit self) -> Offset {
-  token = token_at(@line, @at)
+  token = @peek()
   if not token.is_offset() { fail token.unreadable(:bad_offset) }
   @at = token.end()
   token.text.parse_digits(10) else panic("an offset is digits")
@@ -236,7 +236,7 @@ fn Reader.month(edit self) -> time.Month? {
 const leap_year = 2000
 
 fn Reader.day(edit self, month: time.Month, from: time.Day = 1) -> time.Day {
-  token = token_at(@line, @at)
+  token = @peek()
   day = token.text.parse_digits(10) else fail token.unreadable(:bad_day)
   if token.text.size != 2 or not (1 <= day <= time.days_in_month(leap_year, month)) {
     fail token.unreadable(:bad_day)
