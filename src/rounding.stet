@@ -51,16 +51,14 @@ pub fn rounded_windows(
       }
     }
 
-    invariant if faults.is_empty() {
-      windows.size == at and every i, shown in windows {
-        is_rounded(schedule, schedule.shifts[exact.shift_indexes[i]], exact.windows[i], step, shown)
-      }
+    invariant windows.size == at and every i, shown in windows {
+      is_rounded(schedule, schedule.shifts[exact.shift_indexes[i]], exact.windows[i], step, shown)
     }
 
     shift_index = exact.shift_indexes[at]
     moved = rounded(schedule, schedule.shifts[shift_index], each, step) catch refusal {
       faults.push(Fault { exact_start: each.start, shift_index, refusal })
-      continue
+      break  // The windows are in order, so no later one's fault can come before this one.
     }
 
     windows.push(moved)
