@@ -1,7 +1,8 @@
 import random
 import time
-import ./catalog
-import ./samples { Few, NoticeDay, between, dhaka, london, sydney, tromso }
+import ./samples {
+  Few, NoticeDay, between, dhaka, london, los_angeles, singapore, svalbard, sydney, tromso,
+}
 import ./schedule { Hours, Shift }
 import ./utc { ClockTime, Day, MonthDay, Weekday }
 import ./validity { NoticeTime }
@@ -12,11 +13,6 @@ fn outcome(position: Position, from: Str, until: Str, line: Str) -> Text {
   typed = schedule.parse(line)
   drafted = plan(position, period, typed) catch refusal { return refusal.message(position, period) }
   drafted.windows.map(each => "{utc.date(each.day()).day} {each.clock_range()}").join(", ")
-}
-
-fn aerodrome(code: Str) -> Position {
-  found = catalog.parse(catalog.built_in).identify(code) else panic("it's in the catalog")
-  found.position()
 }
 
 test "windows may touch both ends of the validity" {
@@ -51,33 +47,31 @@ test "a first day whose sunrise is on the UTC date before is refused, and not dr
 
 // 26 July is the last day of the midnight sun. It has no sunrise, and its sunset is at 2220.
 test "a first day with no sunrise is refused, unless its window would already have ended" {
-  expect outcome(aerodrome("ENTC"), each("2707260000", "2707262219"), "2707282200", "SR-SS")
+  expect outcome(tromso, each("2707260000", "2707262219"), "2707282200", "SR-SS")
     == "There's no sunrise on 2027-07-25: the sun stays up."
-  expect outcome(aerodrome("ENTC"), "2707262220", "2707282200", "SR-SS")
-    == "26 2323-2204, 27 2339-2151"
+  expect outcome(tromso, "2707262220", "2707282200", "SR-SS") == "26 2323-2204, 27 2339-2151"
 }
 
 test "a first day whose window would be too long is refused" {
-  expect outcome(aerodrome("YSSY"), "2707120000", "2707132059", "SR to next SR")
+  expect outcome(sydney, "2707120000", "2707132059", "SR to next SR")
     == "The window of 2027-07-11 would last 24 hours or more: it would run from 2027-07-11 2100 "
       + "to 2027-07-12 2100."
-  expect outcome(aerodrome("YSSY"), "2707122100", "2707132059", "SR to next SR") == "12 2100-2059"
+  expect outcome(sydney, "2707122100", "2707132059", "SR to next SR") == "12 2100-2059"
 }
 
 test "any other fault is named before a first day whose window can't be made" {
-  expect outcome(aerodrome("ENTC"), "2706100000", "2706122359", "SR-SS")
+  expect outcome(tromso, "2706100000", "2706122359", "SR-SS")
     == "There's no sunrise on 2027-06-10: the sun stays up."
-  expect outcome(aerodrome("ENTC"), "2707260000", "2707282100", "SR-SS")
+  expect outcome(tromso, "2707260000", "2707282100", "SR-SS")
     == "The window of 2027-07-27, 2339-2151, ends after the validity does, at 2027-07-28 2100."
-  expect outcome(aerodrome("VGHS"), "2710220000", "2710222359", "SR to next SR")
+  expect outcome(dhaka, "2710220000", "2710222359", "SR to next SR")
     == "No window starts on 2027-10-22, the validity's only date."
 }
 
 test "the day before the validity has no window, even one that would run on into it" {
   expect outcome(london, "2701100000", "2701110900", "SS-SR") == "10 1614-0804"
-  expect outcome(samples.los_angeles, "2701100000", "2701110200", "SR-SS") == "10 1500-0103"
-  expect outcome(aerodrome("WSSS"), "2701100000", "2701121200", "2300-SS")
-    == "10 2300-1113, 11 2300-1113"
+  expect outcome(los_angeles, "2701100000", "2701110200", "SR-SS") == "10 1500-0103"
+  expect outcome(singapore, "2701100000", "2701121200", "2300-SS") == "10 2300-1113, 11 2300-1113"
 }
 
 test "the last night may end on the validity's last morning" {
@@ -97,19 +91,19 @@ test "a window that ends at 0000 uses the date that begins then" {
 
 test "windows that overlap are refused" {
   until = each("2702112359", "2702122359")
-  expect outcome(aerodrome("EGLL"), "2702100000", until, "SR to next 0725")
+  expect outcome(london, "2702100000", until, "SR to next 0725")
     == "The window of 2027-02-10, 0726-0725, and that of 2027-02-11, 0724-0725, overlap."
 }
 
 test "a window may start at the minute when the one before it ends" {
-  expect outcome(aerodrome("EGLL"), "2703100000", "2703120624", "SR to next SR")
+  expect outcome(london, "2703100000", "2703120624", "SR to next SR")
     == "10 0628-0626, 11 0626-0624"
 }
 
 test "an overlap is named after its later window's other faults, and before any later day's" {
-  expect outcome(aerodrome("EGLL"), "2703100000", "2703120624", "SR-1 to next SR")
+  expect outcome(london, "2703100000", "2703120624", "SR-1 to next SR")
     == "The window of 2027-03-10, 0627-0626, and that of 2027-03-11, 0625-0624, overlap."
-  expect outcome(aerodrome("EGLL"), "2703100000", "2703120623", "SR-1 to next SR")
+  expect outcome(london, "2703100000", "2703120623", "SR-1 to next SR")
     == "The window of 2027-03-11, 0625-0624, ends after the validity does, at 2027-03-12 0623."
 }
 
@@ -210,23 +204,22 @@ test "a part has its windows only on its weekdays" {
 }
 
 test "windows of different parts may touch, but not overlap" {
-  expect outcome(aerodrome("EGLL"), "2703010000", "2703072359", "FRI 2200-0600, SAT 0500-0900")
+  expect outcome(london, "2703010000", "2703072359", "FRI 2200-0600, SAT 0500-0900")
     == "The window of 2027-03-05, 2200-0600, and that of 2027-03-06, 0500-0900, overlap."
-  expect outcome(aerodrome("EGLL"), "2703010000", "2703072359", "FRI 2200-0600, SAT 0600-0900")
+  expect outcome(london, "2703010000", "2703072359", "FRI 2200-0600, SAT 0600-0900")
     == "5 2200-0600, 6 0600-0900"
 }
 
 test "a window that would start on a day off isn't refused" {
-  expect outcome(aerodrome("ENTC"), "2711250000", "2711282359", "MON-FRI SR-SS")
+  expect outcome(tromso, "2711250000", "2711282359", "MON-FRI SR-SS")
     == "25 0943-1119, 26 0956-1106"
-  expect outcome(aerodrome("YSSY"), "2703010000", "2703031200", "MON-FRI SR-SS")
-    == "1 1944-0831, 2 1945-0829"
-  expect outcome(aerodrome("ENTC"), "2707260000", "2707282200", "MON-FRI SR-SS")
+  expect outcome(sydney, "2703010000", "2703031200", "MON-FRI SR-SS") == "1 1944-0831, 2 1945-0829"
+  expect outcome(tromso, "2707260000", "2707282200", "MON-FRI SR-SS")
     == "26 2323-2204, 27 2339-2151"
 }
 
 test "a window's day is its UTC date, even where the local day differs" {
-  expect outcome(aerodrome("YSSY"), "2703010000", "2703031200", "SUN MON SR-SS")
+  expect outcome(sydney, "2703010000", "2703031200", "SUN MON SR-SS")
     .starts_with("The window of 2027-02-28")
   expect outcome(dhaka, "2703220000", "2703261300", "WED SR-SS") == "24 0000-1210, 24 2359-1211"
 }
@@ -236,7 +229,7 @@ test "a window of another part can use a first or last date" {
 }
 
 test "one part may have no window, but not all of them" {
-  expect outcome(aerodrome("EGLL"), "2703010000", "2703052359", "SAT SUN 0800-1200")
+  expect outcome(london, "2703010000", "2703052359", "SAT SUN 0800-1200")
     == "No window falls on the days asked for."
   expect outcome(london, "2703010000", "2703052359", "SAT SUN 0800-1200, TUE 0900-1000")
     == "2 0900-1000"
@@ -246,11 +239,11 @@ test "one part may have no window, but not all of them" {
 
 test "the days aren't blamed if no other days would have a window" {
   line = each("", "MON-FRI ", "TUE ") + "SR+60-SS"
-  expect outcome(aerodrome("ENTC"), "2707260000", "2707262359", line)
+  expect outcome(tromso, "2707260000", "2707262359", line)
     == "No window starts on 2027-07-26, the validity's only date."
-  expect outcome(aerodrome("ENSB"), "2808240000", "2808242359", "THU SR+30-SS")
+  expect outcome(svalbard, "2808240000", "2808242359", "THU SR+30-SS")
     == "No window starts on 2028-08-24, the validity's only date."
-  expect outcome(aerodrome("ENTC"), "2707260000", "2707262359", "TUE 0800-1600")
+  expect outcome(tromso, "2707260000", "2707262359", "TUE 0800-1600")
     == "No window falls on the days asked for."
 }
 
@@ -319,7 +312,7 @@ test "a window that rounding closes up is refused, and not dropped" {
 }
 
 test "a start that rounding moves to a day off for its part is refused" {
-  expect outcome(aerodrome("VGHS"), "2703220000", "2703271300", "MON-FRI SR-SS ROUND 15")
+  expect outcome(dhaka, "2703220000", "2703271300", "MON-FRI SR-SS ROUND 15")
     == "The window of 2027-03-26, 2357-1212, would start on a day off once it's rounded, at "
       + "2027-03-27 0000."
 
@@ -329,10 +322,10 @@ test "a start that rounding moves to a day off for its part is refused" {
 }
 
 test "a window that both closes up and moves to a day off is said to close up" {
-  expect outcome(aerodrome("VGHS"), "2703261300", "2703271300", "FRI SR-SR+10 ROUND 15")
+  expect outcome(dhaka, "2703261300", "2703271300", "FRI SR-SR+10 ROUND 15")
     == "The window of 2027-03-26, 2357-0007, wouldn't end after it starts once it's rounded: it "
       + "would run from 2027-03-27 0000 to 2027-03-27 0000."
-  expect outcome(aerodrome("VGHS"), "2703261300", "2703271300", "FRI SR-SR+20 ROUND 15")
+  expect outcome(dhaka, "2703261300", "2703271300", "FRI SR-SR+20 ROUND 15")
     == "The window of 2027-03-26, 2357-0017, would start on a day off once it's rounded, at "
       + "2027-03-27 0000."
 }
@@ -344,10 +337,10 @@ const moved_from_sunday =
 test "a start that rounding moves from a day off is refused, if its window is in the validity" {
   line = "MON-FRI SR-SS ROUND 15"
   from = each("2703280000", "2703290000", "2703291159")
-  expect outcome(aerodrome("VGHS"), from, "2704011300", line) == moved_from_sunday
-  expect outcome(aerodrome("VGHS"), "2703291200", "2704011300", line)
+  expect outcome(dhaka, from, "2704011300", line) == moved_from_sunday
+  expect outcome(dhaka, "2703291200", "2704011300", line)
     == "30 0000-1200, 31 0000-1200, 1 0000-1200"
-  expect outcome(aerodrome("VGHS"), "2703281300", "2703301300", "SR-SS EXC MAR 28 ROUND 15")
+  expect outcome(dhaka, "2703281300", "2703301300", "SR-SS EXC MAR 28 ROUND 15")
     == moved_from_sunday
   expect outcome(dhaka, "2703240000", "2703261300", "THU FRI SR-SS ROUND 15")
     .starts_with("The window of 2027-03-24, 2359-1211, starts on a day off, but")
@@ -355,29 +348,28 @@ test "a start that rounding moves from a day off is refused, if its window is in
 
 test "a start that rounding moves from a day off is refused even on the night before the validity" {
   line = "MON-FRI SS+365-SR"
-  expect outcome(aerodrome("EGLL"), "2703080000", "2703101200", line) == "8 2358-0631, 10 0000-0628"
-  expect outcome(aerodrome("EGLL"), "2703080000", "2703101200", "{line} ROUND 5")
+  expect outcome(london, "2703080000", "2703101200", line) == "8 2358-0631, 10 0000-0628"
+  expect outcome(london, "2703080000", "2703101200", "{line} ROUND 5")
     == "The window of 2027-03-07, 2357-0633, starts on a day off, but would start on a working day "
       + "once it's rounded, at 2027-03-08 0000."
 }
 
 test "a start that stays on its day off isn't refused" {
-  expect outcome(aerodrome("VGHS"), "2703280000", "2704011300", "MON-FRI SR-SS ROUND 5")
+  expect outcome(dhaka, "2703280000", "2704011300", "MON-FRI SR-SS ROUND 5")
     == "29 2355-1210, 30 2355-1210, 31 2355-1210"
-  expect outcome(aerodrome("VGHS"), "2703280000", "2704011300", "MON-FRI 0000-SS ROUND 15")
+  expect outcome(dhaka, "2703280000", "2704011300", "MON-FRI 0000-SS ROUND 15")
     == "29 0000-1200, 30 0000-1200, 31 0000-1200, 1 0000-1200"
 }
 
 test "of rounding's faults, the first by exact start is named, with ties in the order typed" {
-  vghs = aerodrome("VGHS")
-  expect outcome(vghs, "2703280000", "2704031300", "MON-FRI SR-SS ROUND 15") == moved_from_sunday
-  expect outcome(vghs, "2703220000", "2703301300", "MON-FRI SR-SS ROUND 15")
+  expect outcome(dhaka, "2703280000", "2704031300", "MON-FRI SR-SS ROUND 15") == moved_from_sunday
+  expect outcome(dhaka, "2703220000", "2703301300", "MON-FRI SR-SS ROUND 15")
     .starts_with("The window of 2027-03-26, 2357-1212, would start on a day off")
-  expect outcome(vghs, "2703281300", "2703301300", "MON SR-SS, SUN SR-SS ROUND 15")
+  expect outcome(dhaka, "2703281300", "2703301300", "MON SR-SS, SUN SR-SS ROUND 15")
     == moved_from_sunday
-  expect outcome(vghs, "2703281300", "2703301300", "SUN SR-SS, MON SR-SS ROUND 15")
+  expect outcome(dhaka, "2703281300", "2703301300", "SUN SR-SS, MON SR-SS ROUND 15")
     .starts_with("The window of 2027-03-28, 2355-1212, would start on a day off")
-  expect outcome(vghs, "2703280000", "2704011200", "MON-FRI SR-SS ROUND 15")
+  expect outcome(dhaka, "2703280000", "2704011200", "MON-FRI SR-SS ROUND 15")
     .starts_with("The window of 2027-03-31, 2352-1214, ends after the validity does")
 }
 

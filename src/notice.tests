@@ -101,16 +101,14 @@ test "dates share a line only if all their windows agree" {
 }
 
 test "weekdays are printed as dates" {
-  heathrow = Position { latitude: 51.48, longitude: -0.46 }
-  expect text(drafted(heathrow, "2712060000", "2712132359", "wed sat-mon 1300-ss sr+30-1200"))
-    == """
-      DEC 06 0822-1200 1300-1554
-      DEC 08 0824-1200 1300-1553
-      DEC 11 0827-1200 1300-1552
-      DEC 12 0828-1200 1300-1552
-      DEC 13 0829-1200 1300-1552
+  expect text(drafted(london, "2712060000", "2712132359", "wed sat-mon 1300-ss sr+30-1200")) == """
+    DEC 06 0822-1200 1300-1554
+    DEC 08 0824-1200 1300-1553
+    DEC 11 0827-1200 1300-1552
+    DEC 12 0828-1200 1300-1552
+    DEC 13 0829-1200 1300-1552
 
-      """
+    """
 }
 
 test "the second reader rejects any other text" {

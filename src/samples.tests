@@ -1,14 +1,23 @@
 // Places, times and schedules that several modules' tests share.
+import ./catalog
 import ./schedule { Hours, Schedule, Shift }
 import ./sun { Position }
 import ./utc { Day }
 import ./validity { Validity }
 
-pub const london = Position { latitude: 51.4775, longitude: -0.4614 }
-pub const los_angeles = Position { latitude: 33.9425, longitude: -118.4081 }
-pub const sydney = Position { latitude: -33.9461, longitude: 151.1772 }
-pub const dhaka = Position { latitude: 23.8433, longitude: 90.3978 }
-pub const tromso = Position { latitude: 69.6833, longitude: 18.9189 }
+// These come from the built-in catalog, so a test's times are the ones that the program shows.
+pub const london = position_of("EGLL")
+pub const los_angeles = position_of("KLAX")
+pub const sydney = position_of("YSSY")
+pub const singapore = position_of("WSSS")
+pub const dhaka = position_of("VGHS")
+pub const tromso = position_of("ENTC")
+pub const svalbard = position_of("ENSB")
+
+fn position_of(code: Str) -> Position {
+  found = catalog.parse(catalog.built_in).identify(code) else panic("it's in the catalog")
+  found.position()
+}
 
 // Generated floats are rarely in range, so generated places are whole degrees.
 pub data Place { north: Int where -90 <= it <= 90, east: Int where -180 <= it <= 180 }
