@@ -1,7 +1,8 @@
 import random
 import time
 import ./samples {
-  Few, NoticeDay, between, dhaka, london, los_angeles, singapore, svalbard, sydney, tromso,
+  Few, NoticeDay, between, dhaka, is_event_at, london, los_angeles, singapore, svalbard, sydney,
+  tromso,
 }
 import ./schedule { Hours, Shift }
 import ./utc { ClockTime, Day, MonthDay, Weekday }
@@ -429,19 +430,15 @@ test "each sunrise or sunset in the validity starts a window, anywhere" (
 
   var expected = List<Int>()
   for minute in period.start..period.end {
-    dark = minute - offset + if event is :sunrise { -1 } else { 1 }
-    if sun.is_up(position, minute - offset) and not sun.is_up(position, dark) {
-      expected.push(minute)
-    }
+    if is_event_at(position, event, minute - offset) { expected.push(minute) }
   }
 
   expect drafted.windows.map(each => each.start) == expected
 }
 
 fn has_event(position: Position, event: sun.Event, from: Int, until: Int) -> Bool {
-  step = if event is :sunrise { -1 } else { 1 }
   for minute in from..until {
-    if sun.is_up(position, minute) and not sun.is_up(position, minute + step) { return true }
+    if is_event_at(position, event, minute) { return true }
   }
 
   false

@@ -1,8 +1,8 @@
-// Places, times and schedules that several modules' tests share.
+// Places, times, schedules and checks that several modules' tests share.
 import ./catalog
 import ./schedule { Hours, Schedule, Shift }
 import ./sun { Position }
-import ./utc { Day }
+import ./utc { Day, Minute }
 import ./validity { Validity }
 
 // These come from the built-in catalog, so a test's times are the ones that the program shows.
@@ -36,6 +36,19 @@ pub fn between(start: Str, end: Str) -> Validity {
 
 pub fn every_day(hours: Hours) -> Schedule {
   Schedule { shifts: [Shift { weekdays: copy utc.Weekday.all[..], hours }] }
+}
+
+pub fn hours_of(line: Str) -> Hours {
+  shifts = schedule.parse(line).shifts
+  expect shifts.size == 1
+  shifts[0].hours
+}
+
+// A sunrise is the first minute of daylight, and a sunset the last. This only asks whether the sun
+// is up, so it shares nothing with the program's search for them, or with the claims' `happens_at`.
+pub fn is_event_at(position: Position, event: sun.Event, minute: Minute) -> Bool {
+  dark = minute + if event is :sunrise { -1 } else { 1 }
+  sun.is_up(position, minute) and not sun.is_up(position, dark)
 }
 
 pub type Few<T> = List<T> where 1 <= it.size <= 3

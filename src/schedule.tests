@@ -1,10 +1,4 @@
-import ./samples { Few }
-
-fn hours_of(line: Str) -> Hours {
-  shifts = parse(line).shifts
-  expect shifts.size == 1
-  shifts[0].hours
-}
+import ./samples { Few, hours_of }
 
 test "the spec's terms can be joined in several ways" {
   line = each("SR+30-SS-15", "sr+30 to ss-15", " SR + 30  SS - 15 ", "DLY SR PLUS30-SS MINUS15")

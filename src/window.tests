@@ -1,6 +1,4 @@
-import ./samples { day, london, los_angeles, sydney, tromso }
-
-fn hours_of(line: Str) -> Hours { schedule.parse(line).shifts[0].hours }
+import ./samples { day, hours_of, is_event_at, london, los_angeles, sydney, tromso }
 
 fn shown(position: Position, line: Str, date: Str = "2027-01-10") -> Text {
   window = on_day(position, hours_of(line), day(date))
@@ -69,10 +67,7 @@ test "a window that can't be made still has a time when it would end" {
 fn is_at(term: Term, position: Position, minute: Minute) -> Bool {
   match term {
     :clock(clock) => minute % 1440 == clock
-    :sun(event, offset) => {
-      dark = minute - offset + if event is :sunrise { -1 } else { 1 }
-      sun.is_up(position, minute - offset) and not sun.is_up(position, dark)
-    }
+    :sun(event, offset) => is_event_at(position, event, minute - offset)
   }
 }
 
