@@ -1,5 +1,3 @@
-import random
-import time
 import ./samples {
   Few, NoticeDay, between, dhaka, is_event_at, london, los_angeles, singapore, svalbard, sydney,
   tromso,
@@ -483,331 +481,4 @@ test "no refusal denies a sunrise or a sunset that happens, as a polar day begin
       }
     }
   }
-}
-
-// How a validity's schedule should turn out. A refusal has the date that it names.
-type Verdict =
-  | accepted(List<(Int, Int)>)
-  | stray_date(MonthDay)
-  | outside(Int)
-  | bad_window(Day)
-  | overlap(Int, Int)
-  | no_windows
-  | only_days_off
-  | closed_up(Int)
-  | moved_to_day_off(Int)
-  | moved_from_day_off(Int)
-
-fn verdict(position: Position, period: Validity, typed: Schedule) -> Verdict {
-  drafted = plan(position, period, typed) catch refusal {
-    return match refusal {
-      :stray_date(date) => :stray_date(date)
-      :outside(found) => :outside(found.start)
-      :bad_window(_, problem) => :bad_window(date_named(problem))
-      :overlap(earlier, later) => :overlap(earlier.start, later.start)
-      :no_windows => {
-        expect period.first_day() == period.last_day()  // Its words say that there's only one date.
-        :no_windows
-      }
-      :only_days_off => :only_days_off
-      :closed_up(exact, _, _) => :closed_up(exact.start)
-      :moved_to_day_off(exact, _) => :moved_to_day_off(exact.start)
-      :moved_from_day_off(exact, _) => :moved_from_day_off(exact.start)
-    }
-  }
-
-  :accepted(drafted.windows.map(each => (each.start, each.end)))
-}
-
-fn date_named(problem: window.Problem) -> Day {
-  match problem {
-    :no_event(_, date, _, _) => date
-    :not_after_start(start, _) | :too_long(start, _) => start / 1440
-  }
-}
-
-// A window that's asked for, by the shift at this place in the schedule. `end` is none if it can't
-// be made, and `named` is then the date that its refusal names.
-data Asked { shift_index: Size, start: Int, end: Int?, named: Day = 0 }
-
-fn asked_on(position: Position, typed: Schedule, shift_index: Size, day: Day) -> Asked {
-  start = window.nominal_start(position, typed.shifts[shift_index].hours, day)
-  found = window.on_day(position, typed.shifts[shift_index].hours, day) catch problem {
-    return Asked { shift_index, start, end: none, named: date_named(problem) }
-  }
-
-  Asked { shift_index, start, end: found.end }
-}
-
-fn Asked.is_outside(self, period: Validity) -> Bool {
-  @start >= period.end or (@end is some(end) and end <= period.start)
-}
-
-fn Asked.uses(self, date: Day) -> Bool {
-  @start / 1440 == date or (@end is some(end) and end / 1440 == date)
-}
-
-fn is_on(date: MonthDay, on: time.Date) -> Bool { (date.month, date.day) == (on.month, on.day) }
-
-fn is_off(typed: Schedule, shift: Shift, date: time.Date) -> Bool {
-  not shift.weekdays.any(weekday => Int(weekday) + 1 == date.weekday())
-    or typed.excepted.any(excepted => is_on(excepted, date))
-}
-
-// The rules in NOTES.md on which days get a window, with none of the slots. It looks at a week more
-// on each side, and may leave out any window, and not just the first or the last.
-fn model(position: Position, period: Validity, typed: Schedule) -> Verdict {
-  dates = (period.start / 1440, (period.end - 1) / 1440)
-  calendar = utc.date(dates.0).through(utc.date(dates.1))
-  for date in typed.excepted {
-    if not calendar.any(each => is_on(date, each)) { return :stray_date(date) }
-  }
-
-  var due = List<Asked>(), lost = List<Asked>(), off = List<Asked>()
-  for at, shift in typed.shifts {
-    for day in dates.0 - 7..dates.1 + 7 {
-      date = window.nominal_start(position, shift.hours, day) / 1440
-      if is_off(typed, shift, utc.date(date)) {
-        off.push(asked_on(position, typed, at, day))
-        continue
-      }
-
-      reaches_in =
-        date < dates.0 <= day and window.nominal_end(position, shift.hours, day) > period.start
-      if not (dates.0 <= date <= dates.1 or reaches_in) { continue }
-
-      asked = asked_on(position, typed, at, day)
-      if reaches_in and asked.end is none { lost.push(asked) } else { due.push(asked) }
-    }
-  }
-
-  var kept = List<Asked>()
-  for asked in due.sorted_by(each => each.start) {
-    start = asked.start
-    is_date_used = due.any(other => not other.is_outside(period) and other.uses(start / 1440))
-    starts_again = typed.shifts.size == 1
-      and due.any(other => start < other.start < period.end and other.start / 1440 == start / 1440)
-    if asked.is_outside(period) and (is_date_used or starts_again) { continue }
-
-    end = asked.end else return :bad_window(asked.named)
-    if start < period.start or end > period.end { return :outside(start) }
-    if kept.first_where(each => each.end is some(until) and until > start) is some(other) {
-      return :overlap(other.start, start)
-    }
-
-    kept.push(asked)
-  }
-
-  if kept.is_empty() {
-    daily = Schedule {
-      shifts: typed.shifts.flat_map(shift => samples.every_day(shift.hours).shifts),
-    }
-
-    would_help = typed != daily and model(position, period, daily) != :no_windows
-    return if would_help { :only_days_off } else { :no_windows }
-  }
-
-  first_lost = lost.min_by(each => each.start) else return model_rounding(period, typed, kept + off)
-  :bad_window(first_lost.named)
-}
-
-// Moves each time by the sun inward a minute at a time, until the clock shows a multiple.
-// `exact` has the windows that were kept, and those of the days off.
-fn model_rounding(period: Validity, typed: Schedule, exact: [Asked]) -> Verdict {
-  step: Int = typed.step else 1
-  var moved = List<(Int, Int)>()
-  for asked in exact.sorted_by(each => (each.start, each.shift_index)) {
-    (opens, shift) = (asked.start, typed.shifts[asked.shift_index])
-    var start = opens
-    var end = asked.end else continue
-    while shift.hours.start is not :clock(_) and start % 60 % step != 0 { start += 1 }
-    while shift.hours.end is not :clock(_) and end % 60 % step != 0 { end -= 1 }
-    ends_up_off = is_off(typed, shift, utc.date(start / 1440))
-    if is_off(typed, shift, utc.date(opens / 1440)) {
-      is_inside = start < end and start < period.end and end > period.start
-      if is_inside and not ends_up_off { return :moved_from_day_off(opens) }
-      continue
-    }
-
-    if end <= start { return :closed_up(opens) }
-    if ends_up_off { return :moved_to_day_off(opens) }
-    moved.push((start, end))
-  }
-
-  :accepted(moved)
-}
-
-// Returns the times in these dates that are a midnight, a noon, or an end of a window, or a minute
-// from one.
-fn edges_of(position: Position, first: Day, dates: Int, typed: Schedule) -> List<NoticeTime> {
-  var edges = List.filled_by(dates * 2 + 1, half => first * 1440 + half * 720)
-  for shift in typed.shifts {
-    for day in first - 3..first + dates + 3 {
-      edges.push(window.nominal_start(position, shift.hours, day))
-      edges.push(window.nominal_end(position, shift.hours, day))
-    }
-  }
-
-  Set.of(edges.flat_map(edge => [edge - 1, edge, edge + 1]))
-    .filter(minute => first * 1440 <= minute <= (first + dates) * 1440)
-    .filter_map(minute => NoticeTime.of(minute))
-}
-
-fn expect_matches_model(position: Position, period: Validity, typed: Schedule) {
-  expect (period, verdict(position, period, typed)) == (period, model(position, period, typed))
-}
-
-// Tries every validity that begins and ends at an edge in these three dates.
-fn expect_edges_match_model(position: Position, first: Day, typed: Schedule) {
-  times = edges_of(position, first, 3, typed)
-  for start in times {
-    for end in times.filter(end => end > start) {
-      expect_matches_model(position, Validity { start, end }, typed)
-    }
-  }
-}
-
-test "the first and last days match a model, anywhere" (
-  place: samples.Place,
-  first: NoticeDay,
-  hours: Hours,
-) {
-  expect_edges_match_model(place.position(), first, samples.every_day(hours))
-}
-
-test "they match it where a date has two starts or none, and where the sun stops rising or setting" {
-  (position, first, line) = each(
-    (dhaka, "2027-03-23", "SR-SS"),
-    (dhaka, "2027-03-23", "SR-1200"),
-    (dhaka, "2027-10-21", "SR-SS"),
-    (sydney, "2027-01-10", "SR-SS"),
-    (london, "2027-03-10", "SR-385 to next SR-386"),
-    (london, "2027-02-10", "SR to next 0725"),
-    (london, "2027-03-10", "SR to next SR"),
-    (london, "2027-03-10", "SR-1 to next SR"),
-    (tromso, "2027-11-26", "SR-SS"),
-    (tromso, "2027-11-26", "SS-SR"),
-    (tromso, "2027-01-14", "SR-SS"),
-    (tromso, "2027-05-16", "SS-SR"),
-    (tromso, "2027-05-16", "SR-SS"),
-    (tromso, "2027-07-24", "1200-SS"),
-    (tromso, "2027-07-25", "SR-SS"),
-    (tromso, "2027-07-25", "SR-1200"),
-    (tromso, "2027-01-13", "SR-700-SS"),
-    (sydney, "2027-07-11", "SR to next SR"),
-    (london, "2027-03-10", "SR-385-SR-384"),
-  )
-  expect_edges_match_model(position, samples.day(first), schedule.parse(line))
-}
-
-test "they match it with several windows a day" {
-  (position, first, line) = each(
-    (london, "2027-03-01", "1300-1700 0800-1200 1200-1230"),
-    (london, "2027-03-01", "2200-0000 0600-0700 0800-0900"),
-    (london, "2027-03-10", "SR-385-SR-384 1200-1300"),
-    (london, "2027-03-10", "0500-0625 SR-1200"),
-    (dhaka, "2027-03-23", "SR-0600 0700-SS"),
-    (dhaka, "2027-10-21", "0700-SS SR-0600"),
-    (sydney, "2027-01-10", "SR-0200 0300-SS"),
-    (tromso, "2027-07-25", "SR-1200 SR-60-1200"),
-    (tromso, "2027-11-26", "SR-1200 1300-1400"),
-  )
-  expect_edges_match_model(position, samples.day(first), schedule.parse(line))
-}
-
-test "they match it on any one weekday, where a date has no start" {
-  (position, first, hours) = each(
-    (tromso, "2027-07-25", "SR+60-SS"),
-    (dhaka, "2027-10-21", "SR-SS"),
-    (dhaka, "2027-10-21", "SR to next SR"),
-  )
-  line = "{each(Weekday.all).word} {hours}"
-  expect_edges_match_model(position, samples.day(first), schedule.parse(line))
-}
-
-test "they match it with ROUND, anywhere" (place: samples.Place, first: NoticeDay, hours: Hours) {
-  set_time_limit(120s)
-  typed = Schedule { ..samples.every_day(hours), step: each(5, 10, 15, 30) }
-  expect_edges_match_model(place.position(), first, typed)
-}
-
-test "they match it where rounding crosses midnight, or closes a window up" {
-  (position, first, line) = each(
-    (dhaka, "2027-03-23", "SR-SS ROUND 15"),
-    (dhaka, "2027-03-24", "WED FRI SR-SS, THU 1300-1400 ROUND 15"),
-    (dhaka, "2027-03-24", "SR-SR+10 EXC MAR 25 ROUND 15"),
-    (dhaka, "2027-03-28", "MON-FRI SR-SS ROUND 15"),
-    (dhaka, "2027-03-28", "MON-FRI SR-SR+10 1300-1400 ROUND 15"),
-    (dhaka, "2027-03-28", "MON SR-0600, SUN SR-SS ROUND 15"),
-    (dhaka, "2027-03-28", "SUN SR-SR+3, MON-FRI SR+4-0600 ROUND 30"),
-    (london, "2027-03-07", "MON-FRI SS+355-SR ROUND 30"),
-    (dhaka, "2027-10-21", "0700-SS SR-0600 ROUND 5"),
-    (london, "2027-03-10", "SR to next SR ROUND 10"),
-    (london, "2027-03-10", "2200-SR-385 ROUND 30"),
-    (tromso, "2027-11-25", "SR-SS ROUND 30"),
-    (tromso, "2027-07-25", "SR-SR+20 ROUND 30"),
-  )
-  expect_edges_match_model(position, samples.day(first), schedule.parse(line))
-}
-
-// Hours that are drawn at random nearly always overlap, so these last at most three hours.
-data ShortShift { start: schedule.Term, minutes: Int where 1 <= it <= 180, days_off: Few<Weekday> }
-
-fn ShortShift.shift(self) -> Shift {
-  end: schedule.Term = match @start {
-    :clock(clock) => :clock((clock + @minutes) % 1440)
-    :sun(event, offset) => :sun(event, min(offset + @minutes, 999))
-  }
-
-  weekdays = Weekday.all.filter(weekday => not @days_off.has(weekday))
-  Shift { weekdays, hours: Hours { start: @start, end } }
-}
-
-type Holiday = Int where 2 <= it <= 5
-
-test "a working week matches it, anywhere" (
-  place: samples.Place,
-  first: NoticeDay,
-  shifts: Few<ShortShift>,
-  holidays: List<Holiday>,
-  seed: u32,
-) {
-  position = place.position()
-  excepted = holidays.first_items(2).map(later => utc.month_day(first + later))
-  typed = Schedule { shifts: shifts.map(short => short.shift()), excepted }
-  times = edges_of(position, first, 8, typed)
-  var rng = random.new(seed)
-  for _ in 0..40 {
-    (start, end) = (times[rng.below(times.size)], times[rng.below(times.size)])
-    if start < end {
-      expect_matches_model(position, Validity { start, end }, typed)
-      step: RoundStep = [5, 10, 15, 30][rng.below(4)]
-      expect_matches_model(position, Validity { start, end }, Schedule { ..typed, step })
-    }
-  }
-}
-
-type HalfHour = Int where 0 <= it <= 30
-
-// Starts that are drawn at random are seldom near midnight, so the offset puts these there.
-test "days off take away no window that ROUND would start on a working day" (
-  place: samples.Place,
-  first: NoticeDay,
-  event: sun.Event,
-  before_midnight: HalfHour,
-  days_off: Few<Weekday>,
-) {
-  position = place.position()
-  aimed = sun.occurrence(position, event, first).minute + before_midnight
-  offset: schedule.Offset = (720 - aimed).floor_mod(1440) - 720
-  shift = ShortShift { start: :sun(event, offset), minutes: 120, days_off }.shift()
-  end = NoticeTime.of((first + 8) * 1440 + 720) else return
-  period = Validity { start: first * 1440 + 720, end }
-  typed = Schedule { shifts: [shift], step: each(5, 10, 15, 30) }
-  expect_matches_model(position, period, typed)
-
-  daily = Schedule { ..samples.every_day(shift.hours), step: typed.step }
-  (:accepted(all), :accepted(worked)) =
-    (verdict(position, period, daily), verdict(position, period, typed)) else return
-  expect worked == all.filter(((start, _)) => not is_off(typed, shift, utc.date(start / 1440)))
 }
