@@ -69,7 +69,7 @@ test "days whose times agree share a line" {
     == "JAN 10 0835-1614\nJAN 11 0834-1615\n"
 }
 
-test "they needn't be next to each other" {
+test "days that share a line needn't be next to each other" {
   expect text(drafted(london, "2712050000", "2712202359", "1200-SS"))
     == "DEC 05-06 20 1200-1554\nDEC 07-10 16-19 1200-1553\nDEC 11-15 1200-1552\n"
 }
@@ -171,7 +171,7 @@ test "any draft reads back, with each date once and those that agree on one line
   expect_well_written(accepted)
 }
 
-test "so does any working week" (
+test "any working week reads back, with each date once and those that agree on one line" (
   first: NoticeDay,
   days: Days,
   mornings: Few<utc.Weekday>,

@@ -1,5 +1,6 @@
 // Places, times, schedules and checks that several modules' tests share.
 import ./catalog
+import ./draft
 import ./schedule { Hours, Schedule, Shift }
 import ./sun { Position }
 import ./utc { Day, Minute }
@@ -32,6 +33,17 @@ pub fn day(date: Str) -> Day { utc.day_of(validity.parse_time("{date} 0000")) }
 
 pub fn between(start: Str, end: Str) -> Validity {
   validity.parse_end(end, validity.parse_time(start))
+}
+
+// Returns each window as its day of the month and its times, or else the refusal.
+pub fn outcome(position: Position, from: Str, until: Str, line: Str) -> Text {
+  period = between(from, until)
+  typed = schedule.parse(line)
+  drafted = draft.plan(position, period, typed) catch refusal {
+    return refusal.message(position, period)
+  }
+
+  drafted.windows.map(each => "{utc.date(each.day()).day} {each.clock_range()}").join(", ")
 }
 
 pub fn every_day(hours: Hours) -> Schedule {
