@@ -41,16 +41,6 @@ pub fn rounded_windows(
   var faults = all_moved_from_day_off(position, validity, schedule, step)
   var windows = List<Window>()
   for at, each in exact.windows {
-    invariant every fault in faults {
-      is_rounding_fault(position, validity, schedule, exact, step, fault.refusal)
-    }
-
-    invariant if faults.is_empty() {
-      every shift in schedule.shifts {
-        has_none_moved_from_day_off(position, validity, schedule, shift, step)
-      }
-    }
-
     invariant windows.size == at and every i, shown in windows {
       is_rounded(schedule, schedule.shifts[exact.shift_indexes[i]], exact.windows[i], step, shown)
     }
@@ -117,17 +107,7 @@ fn all_moved_from_day_off(
       is_moved_from_day_off_fault(position, validity, schedule, step, fault.refusal)
     }
 
-    invariant if faults.is_empty() {
-      every i in 0..shift_index {
-        has_none_moved_from_day_off(position, validity, schedule, schedule.shifts[i], step)
-      }
-    }
-
     for date in validity.first_day()..validity.last_day() + 1 {
-      invariant every fault in faults {
-        is_moved_from_day_off_fault(position, validity, schedule, step, fault.refusal)
-      }
-
       invariant if faults.is_empty() {
         (every i in 0..shift_index {
           has_none_moved_from_day_off(position, validity, schedule, schedule.shifts[i], step)

@@ -104,6 +104,7 @@ fn shift_slots(
         and is_due_slot(position, validity, slot)
     }
 
+    // No day that's due has been missed, even before the search began.
     invariant every earlier: Day {
       if earlier < day and is_due(position, validity, hours, earlier) {
         has_slot(slots, shift_index, earlier)
