@@ -1,12 +1,15 @@
 // Which days get a window, and what happens on the validity's first and last dates.
 //
-// A shift is *due* on a day if its window would start on a UTC date that the validity touches, or
-// if the day is *early*. There's a slot for each, and those on days off are then dropped. Each slot
-// that's left has to make a window inside the validity, or the schedule is refused. But three kinds
-// of slot, of which none is also another, have rules of their own:
+// A *date* is UTC. A shift's *day* is a date too if it starts at a clock time, and otherwise a
+// local solar day. The validity's *own days* are those that have the same number as its dates.
 //
-// - An *early* slot is for one of the validity's own days, but would start on the UTC date before
-//   and run on into the validity, as SR-SS does far enough east. It's always refused. If its window
+// A shift is *due* on a day if its window would start on one of the validity's dates, or if the day
+// is early. There's a slot for each, and those on days off are then dropped. Each slot that's left
+// has to make a window inside the validity, or the schedule is refused. Three separate kinds of
+// slot have rules of their own:
+//
+// - An *early* slot is for one of the validity's own days, but would start on the date before and
+//   run on into the validity, as SR-SS does far enough east. It's always refused. If its window
 //   can't be made, that's an *early problem*, which is only named if nothing else is wrong.
 // - A *past* slot starts on the first date, and its window has ended by the validity's start. It's
 //   left out if a window that's kept uses that date.
@@ -16,8 +19,7 @@
 // The proofs call a slot *settled* if it has its window, or is past or late and may be left out.
 part of exact_plan
 
-// One shift on a day when it's due, with the minute when its window would start. `day` is a UTC
-// date if the hours start at a clock time, and otherwise a local solar day.
+// One shift on a day when it's due, with the minute when its window would start.
 data Slot { shift_index: Size, hours: Hours, day: Day, start: Minute }
 
 fn Slot.date(self) -> Day { utc.day_of(@start) }

@@ -127,7 +127,7 @@ proof fn slots_ask_for_their_windows(
   }
 }
 
-// Each of the shift's working days that's due has a slot, which is settled.
+// On each working day when it's due, the shift has a slot, which is settled.
 spec fn has_settled_slots(
   position: Position,
   validity: Validity,
