@@ -1,34 +1,59 @@
 # Sunrise Schedule Drafter
 
-Drafts the schedule of a notice to airmen from sunrise, sunset and UTC clock times. It asks for an
-aerodrome, the notice's validity and a schedule, and shows each window in a table, with its weekday.
-Once you say yes, it prints the schedule text. A schedule is refused if it doesn't fit the validity,
-or if its windows overlap.
+A notice to airmen (NOTAM) tells pilots about a temporary change at an aerodrome, such as a closed
+runway. Its *validity* is the whole period for which it's in force. Its *schedule* lists the
+*windows* in that period when the change applies, such as each day from noon to sunset.
 
-    stet build      # writes tmp/main
-    tmp/main
+This program helps airport staff to write that schedule. You describe the windows by sunrise, sunset
+and UTC clock times. It works out each day's times at the aerodrome, shows them in a table for you
+to approve, and then prints the text for the notice. It refuses a schedule whose windows overlap or
+don't fit inside the validity, and tells you why.
 
-On a terminal, a line turns green once it can be read, and a mistake in a schedule is underlined as
-you type. `back` returns to the question before, and Up recalls an earlier answer. The answers can
-also come from a pipe:
+## Drafting a schedule
+Build the program with `stet build`, and run it as `tmp/main`. It asks for the aerodrome, the start
+and the end of the validity, and the schedule. The answers can also come from a pipe. This example
+closes a runway at Heathrow from noon to sunset (`SS`) for five days:
 
-    printf '%s\n' heathrow '2027-12-05 0000' '2027-12-20 2359' 1200-SS yes | tmp/main
+    stet build
+    printf '%s\n' heathrow '2027-12-06 0000' '2027-12-10 2359' 1200-SS yes | tmp/main
 
-The questions and the table go to standard error, and only this goes to standard output:
+After the questions, it shows this table for your approval:
 
-    DEC 05-06 20 1200-1554
-    DEC 07-10 16-19 1200-1553
-    DEC 11-15 1200-1552
+    EGLL London Heathrow (51.48N 0.46W), valid 2027-12-06 0000 to 2027-12-10 2359
+    Sunrise is rounded up to the minute, and sunset down.
 
-Each line has the dates whose windows all agree, and then those windows, as in
-`MAR 22-25 0800-1200 1300-1700`. A date is the UTC date on which a window starts, so
-`JAN 10 2200-0600` ends on the 11th. Years are written only if the validity has some date twice.
+    Day  Start (UTC)      End (UTC)        Length
+    MON  2027-12-06 1200  2027-12-06 1554  3h 54m
+    TUE  2027-12-07 1200  2027-12-07 1553  3h 53m
+    WED  2027-12-08 1200  2027-12-08 1553  3h 53m
+    THU  2027-12-09 1200  2027-12-09 1553  3h 53m
+    FRI  2027-12-10 1200  2027-12-10 1553  3h 53m
 
-The exit code is 0 if the text was printed, 1 if you left without it, 2 for a bad option, catalog
-or input stream, and 3 if the table or the text couldn't be written.
+    Print this schedule? (yes/no): yes
+
+If you answer `no`, it asks for the schedule again. After a `yes`, it prints the text:
+
+    DEC 06 1200-1554
+    DEC 07-10 1200-1553
+
+The text has only dates and clock times. Each line has the dates whose windows all agree, and then
+those windows, and the lines are in order of their first dates. A date is the UTC date on which a
+window starts, so `JAN 10 2200-0600` ends on the 11th. Years are written only if the validity has
+some date twice.
+
+Only the text goes to standard output. The questions and the table go to standard error. The exit
+code is 0 if the text was printed, 1 if you left without it, 2 for a bad option, catalog or input
+stream, and 3 if the table or the text couldn't be written.
 
 ## What to type
-The validity's ends are in UTC, as `2027-01-10 0600` or `2701100600`, in the years 2000 to 2099.
+For the aerodrome, type its code or part of its name, and pick by number if a list appears. Type the
+validity's ends in UTC, as `2027-01-10 0600` or `2701100600`, in the years 2000 to 2099.
+
+After the first question, `back` returns to the one before. On a terminal, a line turns green once
+it can be read, a mistake in a schedule is underlined as you type, and Up recalls your earlier
+answers to the same question.
+
+The simplest schedule is one window for every day. `SR` is sunrise, and `SS` is sunset.
 
 | Schedule | Each day's window |
 |-|-|
@@ -37,115 +62,83 @@ The validity's ends are in UTC, as `2027-01-10 0600` or `2701100600`, in the yea
 | `2200-06:00` | overnight, by the UTC clock |
 | `SR-1200` | from sunrise to 1200: a time has four digits, and an offset up to three |
 | `SR to next 0600` | from sunrise to the following 0600, even if that's 18 hours or more |
-| `DLY SR MINUS30-SS PLUS30` | a notice's own words work too |
+| `DLY SR MINUS30-SS PLUS30` | the same as `SR-30-SS+30`, in a notice's own words |
 
-A working week has several windows, weekdays and dates to leave out:
+### A working week
+A schedule can have several windows, weekdays and dates to leave out:
 
     MON-FRI SR+30-1200 1300-SS, SAT 0800-1200 EXC MAR 26-29 APR 02
 
-- Commas separate its parts. A part is its days, and then one or more windows, in any order.
+- Commas separate its *parts*. A part is its days, and then one or more windows, in any order.
 - The days are `DLY`, `DAILY`, or weekdays and ranges, as in `WED SAT-MON`. Only the first part may
-  leave them out, and it's then daily.
+  leave them out, and it's then daily. A weekday that a part doesn't list is a *day off* for it.
 - The dates after `EXC` are days off for every part, in every year. Each has to be in the validity.
 - **Days are UTC.** A window's day is the UTC date on which it starts, so Sydney's Monday daylight
   is `SUN SR-SS`. A window that runs on into a day off stays whole.
 - If a part has no window in the table, a line just above the table says so. Parts count from 1.
 
+### Rounding
 A schedule may end with `ROUND` and a step of 5, 10, 15 or 30 minutes, so that more days share a
 line:
 
     MON-FRI SR+30-SS EXC MAR 26 ROUND 15
 
-- Which windows there are is settled first, from the exact times, and so is any refusal of them.
-- Then, in every part, a start by the sun moves later to a multiple of the step on the UTC clock,
-  and an end by the sun moves earlier. Clock times never move.
-- A start that moves to 0000 is on the next date. If that's a day off for its part, the schedule is
-  refused. So it is if a start would move from a day off to a working day, with some of its window
-  inside the validity, or if rounding leaves nothing of a window.
+The program first settles which windows there are, or refuses them, from the exact times. Then it
+moves each start by the sun later, and each end by the sun earlier, to a multiple of the step on the
+UTC clock. Clock times never move, and a start that moves to 0000 is on the next date.
 
-**Sunrise is rounded up to the minute, and sunset down.** Both are for the sun's upper edge on a
-sea-level horizon, with standard refraction, so they can differ from a state's published tables.
-
-**A local day goes by longitude,** and not by time zones or the date line. So it's a day behind the
-calendar in places such as Samoa.
-
-**A sunrise is only looked for before local noon, and a sunset after it.** At a pole, the year's one
-sunrise or sunset can come at any hour, so its day may be refused as having none. "The sun stays
-down" or "stays up" is then true of only that half of the day.
+The schedule is refused if rounding would leave nothing of a window, or would move a start to a day
+off. It's also refused if a start would move from a day off to a working day, with some of its
+window inside the validity.
 
 ## The catalog
-src/aerodromes.csv is built in. It's a sample, whose positions are approximate and weren't checked
-against any AIP. For real notices, pass your own with `--catalog FILE`, in the same form: a CSV file
-with the columns `code`, `name`, `latitude` and `longitude`, in degrees north and east.
+The aerodromes in src/aerodromes.csv are built in. They're a sample, whose positions are approximate
+and weren't checked against any official publication. For real notices, pass your own with
+`--catalog FILE`, in the same form: a CSV file with the columns `code`, `name`, `latitude` and
+`longitude`, in degrees north and east.
+
+## Limits
+- **Sunrise is rounded up to the minute, and sunset down.** Both are for the sun's upper edge on a
+  sea-level horizon, with standard refraction, so they can differ from a state's published tables.
+- **A local day goes by longitude,** and not by time zones or the date line. So it's a day behind
+  the calendar in places such as Samoa.
+- **A sunrise is only looked for before local noon, and a sunset after it.** At a pole, the year's
+  one sunrise or sunset can come at any hour, so its day may be refused as having none. "The sun
+  stays down" or "stays up" is then true of only that half of the day.
+- **The validity's first hours may have no window.** The night before isn't part of the schedule, so
+  `SS-SR` at Heathrow from 0000 has no window until that evening.
 
 ## What's proved and what's tested
-Proved, for every input:
-- **The windows.** Every window of an accepted schedule is inside the validity, ends after it
-  starts, and is shorter than a day. They're in order, none is there twice, and no two overlap.
-- **Their times.** Before any `ROUND`, each end of a window is the clock time that was asked for, or
-  a sunrise or sunset plus its offset. None is trimmed, split at midnight or guessed. Sunrise is a
-  minute when the sun is up and wasn't a minute before, and sunset the reverse.
-- **Which end goes with a start.** `SR-SS` takes both from one local day, and `SS-SR` ends on the
-  next. Between a clock time and the sun, a window ends the first time that its end comes round.
-  Without `next`, an end that's under six hours before the start isn't moved to the next day.
-- **Days off.** No window starts on a weekday that its part doesn't list, or on an excepted date,
-  even after `ROUND`.
-- **No lost window.** Days off aside, and going by the times before `ROUND`, an accepted schedule
-  has every window that would start on one of the validity's dates. The one exception is a window
-  that's wholly outside the validity, on a date that another window uses. Nor is a schedule accepted
-  by dropping the validity's first local day, where its window would start on the UTC date before
-  and reach into the validity. Both hold even for a window that lacks its sunrise or sunset, or
-  would last 24 hours or more.
-- **Empty parts.** The parts that are found to be empty are just those that no window is from.
-  Numbering the parts, and showing the lines about them, is only tested.
-- **Refusals.** The reason for a refusal is true. Unless `ROUND` is at fault, it's never about a
-  window that starts on a day off:
-  - A window really is outside the validity, is too long, doesn't end after it starts, or overlaps
-    another.
-  - A missing sunrise or sunset is one that a window needs. On that local day the sun is down at
-    about noon, or up at about midnight.
-  - "No window" means that none would start on the validity's dates, days off aside. The days asked
-    for are only blamed if, without days off, a window would start on those dates, or one for the
-    validity's own days would reach into it.
-  - An excepted date that the validity doesn't touch is always refused, ahead of any other fault.
-- **`ROUND`.** It adds and loses no window, and each lies within the one that it would be without
-  `ROUND`. A time by the sun goes to the nearest multiple of the step on the inward side, and a
-  clock time never moves. A schedule that's refused without `ROUND` gets the same refusal with it.
-  Any other is refused only if rounding really closes a window up, moves its start to a day off, or
-  would move it from a day off to a working day with some of the window inside the validity. That
-  last is always refused, so no working day loses a rounded window to the day off before it.
-- **Short answers.** The search never picks an aerodrome for four characters or fewer, unless
-  they're its code or its number in the list. That a code does pick it is only tested.
-- **The text.** Read back with nothing but the validity, it gives each window once, and no other,
-  and names no date twice. src/reading.stet says how it's read. Writing it never panics.
-- **Approval.** The text is printed at most once, and only after a `y` or `yes` to the last table.
-  That table was written out with no failure, just before the question, and has the text's windows
-  and their weekdays. They're for the aerodrome, validity and schedule that were last given. Nothing
-  else can write to standard output but the option parser, as for `--help`, and the line editor.
+`stet prove` proves the following for every input. The proofs start from your answers as the program
+understood them, and take its formula for the sun to be right.
 
-Where the proofs stop:
-- They don't say that all of the validity's daylight or darkness is covered. A window of the day
-  before isn't part of the schedule, so `SS-SR` at Heathrow from 0000 has none until that evening.
-- They take the program's formula for the sun as the truth, and look for one sunrise and one sunset
-  in each local day, on either side of its noon. To say where a window would be, they put a missing
-  one at noon or midnight. They only fix those two to within 17 minutes of local mean time.
-- They start from the answers as they were understood, and not as they were typed, except for the
-  yes and a short answer to the search.
-- They cover what's in the table's cells, but not how it's laid out. Nothing checks that anyone was
-  looking, so a table that's sent to /dev/null counts as shown, and a yes can be typed ahead.
-- Apart from writing the text, they don't rule out a panic.
+- Every window is inside the validity, ends after it starts, and is shorter than a day. The windows
+  are in order, and no two overlap.
+- Before `ROUND`, each start and end is the clock time that you asked for, or a sunrise or sunset
+  that really happens, plus its offset. No window is trimmed to fit or split at midnight.
+- No window starts on a day off.
+- An accepted schedule has every window that would start on a working day during the validity.
+- `ROUND` adds and loses no window. It only moves the sun's times inward, to the nearest multiple of
+  the step.
+- A schedule is only refused for a fault that it really has. Here a sunrise or a sunset counts as
+  missing if the sun is down at about local noon, or up at about local midnight.
+- The parts that are found to have no window are exactly those that have none.
+- A search of up to four characters picks an aerodrome only by its code or its number in the list.
+- The printed text, read back, gives exactly the windows in the table, and names no date twice.
+- The text is printed at most once, and only after its table was written out and you answered yes.
+  It's for the aerodrome, the validity and the schedule that you last gave.
 
-Checked on every run: the formula never puts noon more than 17 minutes from mean time, or the
-program stops before it shows a table. A test tries that on every day from 2000 to 2099.
+The proofs don't rule out a crash. One thing that they rely on is checked on every run: the program
+stops if its formula puts noon more than 17 minutes from local mean time.
 
-Only tested:
-- The formula for the sun, against a second one at all latitudes, and that SR to SS has no darkness.
-- That the exception under "No lost window" is always made, so that such a window isn't refused.
-- Which fault is named when there are several, with or without `ROUND`.
-- That a window which is typed twice is refused, and not merged.
-- That dates whose windows all agree share a line, and the order of the lines and of their windows.
-- Reading what's typed, including ranges of weekdays and dates, the catalog and its search, and that
-  the line editor stays off standard output.
-- The table's layout, heading and lengths, and the lines above it.
-- The wording of the refusals, including the dates and times that they print, and that none says
-  there's no sunrise or sunset "on" a UTC date that has one.
+These things are only tested, by `stet test --scripts`:
+
+- The formula for the sun agrees with a second one at all latitudes, and `SR-SS` has no darkness.
+- Your answers and the catalog are read correctly, and a search finds the right aerodromes.
+- On the validity's first and last dates, a window that's wholly outside it is left out, and not
+  refused, if another window uses that date.
+- A window that's typed twice is refused.
+- A refusal names the first fault, with the right words, dates and times.
+- The table and the lines above it are laid out correctly.
+- Dates whose windows agree share a line of the text, and the lines are in order.
+- Editing a line on a terminal works, and writes nothing to standard output.
